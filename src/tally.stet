@@ -1,0 +1,254 @@
+// Adds up one contest's counts into units, and decides which figures the state gets.
+import ./partition { Cell }
+
+pub type Votes = Int where it >= 0
+
+// What the county says about one party line in one source.
+pub type Count =
+  | missing
+  | provisional(Votes)  // votes in a row that the county marks as not yet reported
+  | reported(Votes)
+
+pub fn Count.votes(self) -> Votes {
+  match self {
+    :missing => 0
+    :provisional(votes) | :reported(votes) => votes
+  }
+}
+
+// One source's counts in one contest.
+pub data SourceCounts {
+  id: Size,  // its position in the mapping's list of sources
+  cells: List<Cell>,
+  counts: List<List<Count>>,  // by candidate, and then by party line
+}
+
+pub fn SourceCounts.has_reported(self) -> Bool {
+  claim result == every lines in @counts {
+    every count in lines { count is :reported(_) }
+  }
+
+  @counts.all(lines => lines.all(count => count is :reported(_)))
+}
+
+// One candidate's votes in one unit.
+pub type Figure = exported(Votes) | withheld(Votes) | unreported
+
+pub fn Figure.exported_votes(self) -> Votes {
+  if self is :exported(votes) { votes } else { 0 }
+}
+
+pub fn Figure.withheld_votes(self) -> Votes {
+  if self is :withheld(votes) { votes } else { 0 }
+}
+
+pub data Unit {
+  sources: List<SourceCounts>,
+  figures: List<Figure>,  // by candidate
+}
+
+pub type Status = complete | partial | unreported
+
+pub fn Unit.status(self) -> Status {
+  claim (result is :complete) == have_all_reported(@sources)
+
+  if @sources.all(each => each.has_reported()) { return :complete }
+  if @figures.all(figure => figure is :unreported) { :unreported } else { :partial }
+}
+
+// The cells that the unit's sources cover, in the state's order.
+pub fn Unit.cells(self) -> List<Cell> {
+  var cells = @sources.flat_map(each => each.cells).sorted()
+  cells.dedup()
+  cells
+}
+
+// `is_for_state` says, for each candidate, whether the state takes that candidate's votes.
+pub fn tally(sources: [SourceCounts], is_for_state: [Bool]) -> List<Unit> {
+  require every each in sources { has_lines_for(each, is_for_state.size) }
+
+  // No vote is lost or counted twice.
+  claim every candidate in 0..is_for_state.size {
+    result.sum(unit => figure_of(unit, candidate).exported_votes())
+        + result.sum(unit => figure_of(unit, candidate).withheld_votes())
+      == county_votes(sources, candidate)
+  }
+
+  // Each figure comes from its own unit's sources, whole.
+  claim every unit in result { is_right_unit(unit, is_for_state) }
+
+  // A unit has every source that touches it, so none is overlooked when it's called complete.
+  claim every unit in result { is_closed(unit.sources, sources) }
+
+  // Even a source with no votes has a unit.
+  claim every source in sources {
+    any unit in result { unit.sources.has(source) }
+  }
+
+  unit_of = partition.smallest_units(sources.map(each => each.cells))
+  groups = group_by_unit(sources, unit_of)
+  var units = List<Unit>()
+  for at, group in groups {
+    invariant every unit in units { is_right_unit(unit, is_for_state) }
+    invariant every unit in units { is_closed(unit.sources, sources) }
+    invariant every done in 0..at {
+      every source in groups[done] {
+        any unit in units { unit.sources.has(source) }
+      }
+    }
+
+    invariant every candidate in 0..is_for_state.size {
+      units.sum(unit => figure_of(unit, candidate).exported_votes())
+          + units.sum(unit => figure_of(unit, candidate).withheld_votes())
+        == groups[..at].sum(done => county_votes(done, candidate))
+    }
+
+    prove is_closed(group, sources) by { group_is_closed(sources, unit_of, group, at) }
+    if not group.is_empty() { units.push(tally_unit(group, is_for_state)) }
+  }
+
+  units
+}
+
+// A position that names no unit gets an empty group.
+fn group_by_unit(sources: [SourceCounts], unit_of: [Size]) -> List<List<SourceCounts>> {
+  require unit_of.size == sources.size
+  claim every at, source in sources {
+    unit_of[at] < result.size and result[unit_of[at]].has(source)
+  }
+
+  claim every unit, group in result { is_group_of(group, sources, unit_of, unit, sources.size) }
+  claim every candidate: Int {
+    result.sum(group => county_votes(group, candidate)) == county_votes(sources, candidate)
+  }
+
+  var groups = List.filled(sources.size, List<SourceCounts>())
+  for at, source in sources {
+    invariant every done in 0..at { unit_of[done] < groups.size }
+    invariant every unit, group in groups { is_group_of(group, sources, unit_of, unit, at) }
+    invariant every candidate: Int {
+      groups.sum(group => county_votes(group, candidate)) == county_votes(sources[..at], candidate)
+    }
+
+    groups[unit_of[at]].push(source)
+  }
+
+  groups
+}
+
+fn tally_unit(sources: [SourceCounts], is_for_state: [Bool]) -> Unit {
+  require every each in sources { has_lines_for(each, is_for_state.size) }
+  claim result.sources == sources and is_right_unit(result, is_for_state)
+  claim every candidate in 0..is_for_state.size {
+    figure_of(result, candidate).exported_votes() + figure_of(result, candidate).withheld_votes()
+      == county_votes(sources, candidate)
+  }
+
+  is_complete = sources.all(each => each.has_reported())
+  figures = List.filled_by(is_for_state.size, candidate => {
+    add_up(sources, candidate, is_exported: is_complete and is_for_state[candidate])
+  })
+
+  Unit { sources, figures }
+}
+
+fn add_up(sources: [SourceCounts], candidate: Size, is_exported: Bool) -> Figure {
+  require every each in sources { candidate < each.counts.size }
+
+  votes = sources.sum(each => each.counts[candidate].sum(count => count.votes()))
+  if is_exported { return :exported(votes) }
+  is_missing = sources.all(each => each.counts[candidate].all(count => count is :missing))
+  if is_missing { :unreported } else { :withheld(votes) }
+}
+
+fn has_lines_for(source: SourceCounts, candidate_count: Size) -> Bool {
+  source.counts.size == candidate_count and source.counts.all(lines => not lines.is_empty())
+}
+
+// The terms that the claims use.
+
+spec fn lines_of(source: SourceCounts, candidate: Int) -> [Count] {
+  source.counts.get(candidate) else []
+}
+
+spec fn figure_of(unit: Unit, candidate: Int) -> Figure {
+  unit.figures.get(candidate) else :unreported
+}
+
+spec fn votes_in(count: Count) -> Int {
+  if count is :reported(votes) | :provisional(votes) { votes } else { 0 }
+}
+
+spec fn county_votes(sources: [SourceCounts], candidate: Int) -> Int {
+  sources.sum(each => lines_of(each, candidate).sum(count => votes_in(count)))
+}
+
+spec fn have_all_reported(sources: [SourceCounts]) -> Bool {
+  every each in sources {
+    every lines in each.counts {
+      every count in lines { count is :reported(_) }
+    }
+  }
+}
+
+spec fn is_right_figure(
+  figure: Figure,
+  sources: [SourceCounts],
+  candidate: Int,
+  is_for_state: Bool,
+) -> Bool {
+  is_due = is_for_state and have_all_reported(sources)
+  has_no_count = every each in sources {
+    every count in lines_of(each, candidate) { count is :missing }
+  }
+
+  match figure {
+    :exported(votes) => is_due and votes == county_votes(sources, candidate)
+    :withheld(votes) =>
+      not is_due and not has_no_count and votes == county_votes(sources, candidate)
+    :unreported => not is_due and has_no_count
+  }
+}
+
+spec fn is_right_unit(unit: Unit, is_for_state: [Bool]) -> Bool {
+  unit.figures.size == is_for_state.size and every candidate, figure in unit.figures {
+    is_right_figure(figure, unit.sources, candidate, is_for_state[candidate])
+  }
+}
+
+spec fn is_closed(group: [SourceCounts], sources: [SourceCounts]) -> Bool {
+  every inside in group {
+    sources.has(inside) and every other in sources {
+      if any cell in inside.cells { other.cells.has(cell) } { group.has(other) }
+    }
+  }
+}
+
+// Whether `group` holds just the sources of `unit`, among the first `count`.
+spec fn is_group_of(
+  group: [SourceCounts],
+  sources: [SourceCounts],
+  unit_of: [Size],
+  unit: Int,
+  count: Int,
+) -> Bool {
+  count <= sources.size
+    and count <= unit_of.size
+    and every inside in group {
+      any at in 0..count { sources[at] == inside and unit_of[at] == unit }
+    }
+    and every at in 0..count {
+      if unit_of[at] == unit { group.has(sources[at]) }
+    }
+}
+
+proof fn group_is_closed(
+  sources: [SourceCounts],
+  unit_of: [Size],
+  group: [SourceCounts],
+  unit: Int,
+) {
+  require partition.keeps_cells_whole(sources.map(each => each.cells), unit_of)
+  require is_group_of(group, sources, unit_of, unit, sources.size)
+  claim is_closed(group, sources)
+}
