@@ -1,0 +1,51 @@
+const sample = `
+  [
+    {"name": "Governor", "aliases": ["Gov."], "state_id": "GOV", "candidates": [
+      {"name": "Ada", "state_id": "ada", "parties": ["DEM", "WFP"]},
+      {"name": "Bo", "state_id": "bo"},
+      {"name": "Write-in"}]},
+    {"name": "Senate", "state_id": "SEN", "candidates": [{"name": "Ada", "state_id": "ada"}]},
+    {"name": "Levy", "candidates": [{"name": "Yes"}]}
+  ]
+  `
+
+fn problem_after(old_text: Str, new_text: Str) -> Text {
+  contests = json.decode_strict<List<Contest>>(sample.replace(old_text, new_text))
+  check_all(contests) catch e { return e.message }
+  "none"
+}
+
+test "a candidate may run in two contests" { expect problem_after("Levy", "Levy") == "none" }
+
+test "two contests can't share a title or a state id" {
+  expect problem_after("Gov.", "Levy") == `contest "Levy" is listed twice`
+  expect problem_after("SEN", "GOV") == `the contest state_id "GOV" is listed twice`
+}
+
+test "two candidates' votes can't be merged by a slip" {
+  expect problem_after(`"bo"`, `"ada"`)
+    == `in contest "Governor", the state_id "ada" is listed twice`
+  expect problem_after("Bo", "Ada") == `in contest "Governor", candidate "Ada" is listed twice`
+  expect problem_after("WFP", "DEM") == `in contest "Governor", party "DEM" is listed twice`
+}
+
+test "a contest that's only half mapped is refused" {
+  expect problem_after(`"state_id": "SEN",`, "")
+    == `in contest "Senate", the contest needs a state_id too`
+  expect problem_after(`"Levy",`, `"Levy", "state_id": "L",`)
+    == `in contest "Levy", a candidate needs a state_id too`
+}
+
+test "names are printable, and lists aren't empty" {
+  expect problem_after("Bo", each(" ", `B\no`)) fails json.Error {
+    path: "[0].candidates[1].name",
+    ..,
+  }
+
+  expect problem_after(`"DEM", "WFP"`, "") fails json.Error {
+    path: "[0].candidates[0].parties",
+    ..,
+  }
+
+  expect problem_after(`{"name": "Yes"}`, "") fails json.Error { path: "[2].candidates", .. }
+}
