@@ -1,0 +1,95 @@
+const sample_mapping: Str = embed "../example/mapping.json"
+const sample_export: Str = embed "../example/export.csv"
+const header = "counting_group,ballot_version,contest,candidate,party,votes,reported\n"
+
+// Okafor's count at the School, after these rows.
+fn school_count(rows: Str) -> Count {
+  parse(header + rows, mapping.parse(sample_mapping))[1][1].counts[0][0]
+}
+
+fn problems_in(text: Str) -> List<Text> {
+  county = mapping.parse(sample_mapping)
+  _ = parse(text, county) catch e { return e.messages }
+  []
+}
+
+test "each row lands on its source, candidate and party line" {
+  governor = parse(sample_export, mapping.parse(sample_mapping))[0]
+  expect governor.map(source => source.id) == [0, 1, 2, 3, 4, 5]
+  expect governor[4].counts == [[:reported(60), :reported(4)], [:reported(52)], [:reported(0)]]
+  expect governor[5].counts == [[:missing, :missing], [:missing], [:missing]]
+}
+
+test "only a number that the county has reported counts as reported" {
+  row = `School,A,Assembly 7,"Okafor, Cy",DEM,`
+  expect school_count("") == :missing
+  expect school_count(row + each(",yes\n", ",no\n", "0,no\n")) == :missing
+  expect school_count(row + "9,no\n") == :provisional(9)
+  expect school_count(row + "0,yes\n") == :reported(0)
+}
+
+test "columns are found by name, and two are optional" {
+  text =
+    "\u{feff}votes,candidate,contest,ballot_version,counting_group\r\n4,No,Library Levy,B,Mail\r\n"
+  expect parse(text, mapping.parse(sample_mapping))[2][1].counts == [[:missing], [:reported(4)]]
+}
+
+test "every row that the mapping doesn't expect is reported, with each message once" {
+  rows = `
+    Van,A,Governor,Write-in,,1,yes
+    School,B,Governor,Write-in,,1,yes
+    School,A,Mayor,Write-in,,1,yes
+    School,A,Library Levy,Yes,,1,yes
+    Drop Box,B,Assembly 7,"Okafor, Cy",DEM,1,yes
+    School,A,Governor,Nobody,,1,yes
+    School,A,Governor,"Stone, Bo",CON,1,yes
+    Van,B,Governor,Write-in,,1,yes
+    School,A,Governor,Write-in,,1,
+    `
+  expect problems_in("{header}{rows}\n") == [
+    `line 2 and 1 more: the mapping has no counting group "Van"`,
+    `line 3: the mapping has no ballot version "B" in "School"`,
+    `line 4: the mapping has no contest "Mayor"`,
+    `line 5: the mapping has no contest "Library Levy" on ballot version "A"`,
+    `line 6: the mapping has no contest "Assembly 7" on ballot version "B"`,
+    `line 7: the mapping has no candidate "Nobody" in "Governor"`,
+    `line 8: the mapping has no party "CON" for "Stone, Bo" in "Governor"`,
+    `line 10: reported has to be yes or no, not ""`,
+  ]
+}
+
+test "a repeated row is refused, even after a blank or under another title" {
+  rows =
+    "Mail,A,Governor,Write-in,,{each("", "1")},yes\nMail,A,Governor (Vote for 1),Write-in,,1,yes\n"
+  expect problems_in(header + rows)
+    == ["line 3: an earlier row has the same source, contest, candidate and party"]
+}
+
+test "votes are whole numbers" {
+  votes = each("-1", "+1", "1.5", " 1", "n/a", "9223372036854775808")
+  expect problems_in("{header}Mail,A,Governor,Write-in,,{votes},yes\n")
+    == ["line 2: \"{votes}\" isn't a number of votes"]
+}
+
+test "a total that would overflow is refused" {
+  rows = "Mail,A,Governor,Write-in,,9223372036854775807,yes\nMail,B,Governor,Write-in,,1,no\n"
+  expect problems_in(header + rows) == ["line 3: there are too many votes to add up"]
+}
+
+test "a wrong header is refused" {
+  expect problems_in(header.replace("reported", "Reported").replace(",votes", ""))
+    == [`there's no column "votes"`, `unknown column "Reported"`]
+  expect problems_in("").size == 5
+}
+
+test "a file that ends partway through a line is refused" {
+  expect problems_in(
+    "counting_group,ballot_version,contest,candidate,votes\nMail,A,Governor,Write-in,12"
+  ) == ["the last line has no line ending, so its count may have been cut short"]
+}
+
+test "a damaged export is read or refused, and never panics" (position: u16, byte: u8) {
+  var damaged = copy sample_export.bytes
+  damaged[Int(position) % damaged.size] = byte
+  _ = problems_in(damaged.utf8_lossy())
+}
