@@ -34,7 +34,7 @@ pub data Source { group: Name, version: Name, cells: List<Cell>, contests: List<
 pub fn Source.name(self) -> Text { "{@group} ({@version})" }
 
 pub type Mapping {
-  pub readonly county: Name,
+  pub readonly county_name: Name,
   pub readonly precincts: List<Text>,
   pub readonly methods: List<Text>,
   pub readonly contests: List<Contest>,
@@ -52,7 +52,7 @@ pub fn parse(contents: [u8]) -> Mapping {
   sources = file.counting_groups.flat_map(group => ballots.sources_of(group))
   check_every_ballot_is_counted(file, sources)
   Mapping {
-    county: file.county,
+    county_name: file.county,
     precincts: file.precincts,
     methods: file.methods,
     contests: file.contests,
@@ -62,6 +62,10 @@ pub fn parse(contents: [u8]) -> Mapping {
 
 pub fn Mapping.unit_name(self, cells: [Cell]) -> Text {
   cells.map(cell => "{@precincts[cell.precinct]}:{@methods[cell.method]}").join("+")
+}
+
+pub fn Mapping.source_names(self, ids: [Size]) -> Text {
+  ids.map(id => @sources[id].name()).join("; ")
 }
 
 // Which ballot versions are used where, and what's on each.

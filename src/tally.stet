@@ -56,6 +56,11 @@ pub fn Unit.status(self) -> Status {
   if @figures.all(figure => figure is :unreported) { :unreported } else { :partial }
 }
 
+// The ids of the sources that haven't fully reported.
+pub fn Unit.awaited_sources(self) -> List<Size> {
+  @sources.filter_map(source => if source.has_reported() { none } else { source.id })
+}
+
 // The cells that the unit's sources cover, in the state's order.
 pub fn Unit.cells(self) -> List<Cell> {
   var cells = @sources.flat_map(each => each.cells).sorted()
