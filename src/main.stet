@@ -5,6 +5,7 @@ import io
 import system
 import ./mapping
 import ./remodel
+import ./report
 import ./state_files
 
 // Remodels a county's vote totals into the state's precincts, contests and voting methods.
@@ -64,7 +65,9 @@ fn run(options: Options) {
   save_run(options.out, [
     ("results.csv", state_files.results_csv(county, results)),
     ("completeness.csv", state_files.completeness_csv(county, results)),
+    ("report.txt", report.full_text(county, results)),
   ])
+  Console.print(report.summary(county, results))
 }
 
 fn main() -> u8 {

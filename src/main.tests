@@ -7,6 +7,7 @@ const sample_mapping: Str = embed "../example/mapping.json"
 const sample_export: Str = embed "../example/export.csv"
 const expected_results: Str = embed "../example/expected/results.csv"
 const expected_completeness: Str = embed "../example/expected/completeness.csv"
+const expected_report: Str = embed "../example/expected/report.txt"
 const empty_export = "counting_group,ballot_version,contest,candidate,votes\n"
 
 fn with_tool(scene: fn()) {
@@ -24,9 +25,13 @@ fn refused(exit_code: Int, message: Str) -> CommandResult {
 
 test "the example" with scenarios {
   with_tool(() => {
-    expect run_command("map export out") == CommandResult {}
+    expect run_command("map export out") == CommandResult {
+      stdout: "Alder: 5 of 8 units complete, 1,965 votes exported, 449 withheld\n",
+    }
+
     expect read_file("out/results.csv") == expected_results
     expect read_file("out/completeness.csv") == expected_completeness
+    expect read_file("out/report.txt") == expected_report
   })
 }
 

@@ -1,0 +1,197 @@
+// The report for people: where every vote went, and what the state file doesn't show.
+import unicode
+import ./mapping { Mapping }
+import ./partition { Cell }
+import ./remodel { ContestResult }
+import ./tally { Count, Unit }
+
+pub fn summary(county: Mapping, results: [ContestResult]) -> Text {
+  var unit_count = 0, complete_count = 0, exported = 0, withheld = 0
+  for race in results {
+    for unit in race.units {
+      exported += unit.figures.sum(figure => figure.exported_votes())
+      withheld += unit.figures.sum(figure => figure.withheld_votes())
+    }
+
+    if race.contest.state_id is none { continue }
+    unit_count += race.units.size
+    complete_count += race.units.count(unit => unit.status() is :complete)
+  }
+
+  units = "{complete_count.with_commas()} of {unit_count.with_noun("unit")} complete"
+  "{county.county_name}: {units}, {exported.with_noun("vote")} exported, {withheld.with_commas()} withheld"
+}
+
+pub fn full_text(county: Mapping, results: [ContestResult]) -> Text {
+  [
+    "{summary(county, results)}\n",
+    section("Votes received so far", reconciliation(results)),
+    section(
+      "Lost: precincts and methods that can't be told apart",
+      combined_cells(county, results),
+    ),
+    section(
+      "Lost: groups and ballot versions that are added together",
+      combined_sources(county, results),
+    ),
+    section("Lost: party lines that are added together", combined_lines(results)),
+    section("Withheld: units that aren't complete", incomplete_units(county, results)),
+    section("Withheld: candidates that have no state id", unmapped_candidates(results)),
+    section("Left out: precincts and methods that no source covers", uncovered_cells(county)),
+  ].join("\n")
+}
+
+fn section(title: Str, body: Str) -> Text {
+  "{title}\n" + indented(if body.is_empty() { "none" } else { body })
+}
+
+fn indented(text: Str) -> Text { text.lines().map(line => "  {line}\n").join("") }
+
+fn total_text(counts: [Count]) -> Text {
+  claim if counts.all(count => count is :missing) { result == "unreported" }
+
+  if counts.all(count => count is :missing) { return "unreported" }
+  counts.sum(count => count.votes()).with_commas()
+}
+
+fn line_counts(race: ContestResult, candidate: Size, line: Size) -> List<Count> {
+  race.units.flat_map(unit => unit.sources.map(source => source.counts[candidate][line]))
+}
+
+fn candidate_counts(race: ContestResult, candidate: Size) -> List<Count> {
+  race.units.flat_map(unit => unit.sources.flat_map(source => source.counts[candidate]))
+}
+
+fn reconciliation(results: [ContestResult]) -> Text {
+  var rows: List<List<Text>> = [["Contest", "Candidate", "County total", "Exported", "Withheld"]]
+  for race in results {
+    for at, candidate in race.contest.candidates {
+      figures = race.units.map(unit => unit.figures[at])
+      var row: List<Text> = [
+        race.contest.name,
+        candidate.name,
+        total_text(candidate_counts(race, at)),
+      ]
+      if figures.any(figure => figure is not :unreported) {
+        row.push(figures.sum(figure => figure.exported_votes()).with_commas())
+        row.push(figures.sum(figure => figure.withheld_votes()).with_commas())
+      }
+
+      rows.push(row)
+    }
+  }
+
+  unicode.format_table(rows, [:left, :left, :right, :right, :right])
+}
+
+fn combined_cells(county: Mapping, results: [ContestResult]) -> Text {
+  list_units(county, results, "counted together by", unit => {
+    unit.sources.filter(source => source.cells.size > 1).map(source => source.id)
+  })
+}
+
+fn combined_sources(county: Mapping, results: [ContestResult]) -> Text {
+  list_units(county, results, "the sum of", unit => {
+    if unit.sources.size > 1 { unit.sources.map(source => source.id) } else { [] }
+  })
+}
+
+// Lists the units for which `find_causes` names any sources. Contests in which a unit has the same
+// causes share an entry.
+fn list_units(
+  county: Mapping,
+  results: [ContestResult],
+  label: Str,
+  find_causes: fn(Unit) -> List<Size>,
+) -> Text {
+  var contests_of = Map<(Text, Text), List<Text>>()
+  for race in results {
+    if race.contest.state_id is none { continue }
+    for unit in race.units {
+      causes = find_causes(unit)
+      if causes.is_empty() { continue }
+      key = (county.unit_name(unit.cells()), county.source_names(causes))
+      contests_of.get_or_insert(key, []).push(race.contest.name)
+    }
+  }
+
+  var text = ""
+  for (unit, causes), contests in contests_of {
+    text.add("{unit}\n  {label}: {causes}\n  in: {contests.join("; ")}\n")
+  }
+
+  text
+}
+
+fn combined_lines(results: [ContestResult]) -> Text {
+  var rows = List<List<Text>>()
+  for race in results {
+    for at, candidate in race.contest.candidates {
+      if candidate.state_id is none or candidate.parties.size == 1 { continue }
+      for line, party in candidate.parties {
+        rows.push([
+          race.contest.name,
+          candidate.name,
+          party,
+          total_text(line_counts(race, at, line)),
+        ])
+      }
+    }
+  }
+
+  unicode.format_table(rows, [:left, :left, :left, :right])
+}
+
+fn incomplete_units(county: Mapping, results: [ContestResult]) -> Text {
+  var text = ""
+  for race in results {
+    if race.contest.state_id is none { continue }
+    for unit in race.units {
+      if unit.status() is :complete { continue }
+      awaited = county.source_names(unit.awaited_sources())
+      text.add("{race.contest.name} in {county.unit_name(unit.cells())}, waiting for {awaited}\n")
+      if unit.status() is :unreported { continue }
+
+      var rows = List<List<Text>>()
+      for at, candidate in race.contest.candidates {
+        // The others are listed as having no state id, and no vote should be listed twice.
+        if candidate.state_id is not none {
+          rows.push([
+            candidate.name,
+            total_text(unit.sources.flat_map(source => source.counts[at])),
+          ])
+        }
+      }
+
+      text.add(indented(unicode.format_table(rows, [:left, :right])))
+    }
+  }
+
+  text
+}
+
+fn unmapped_candidates(results: [ContestResult]) -> Text {
+  var rows = List<List<Text>>()
+  for race in results {
+    for at, candidate in race.contest.candidates {
+      if candidate.state_id is not none { continue }
+      rows.push([race.contest.name, candidate.name, total_text(candidate_counts(race, at))])
+    }
+  }
+
+  unicode.format_table(rows, [:left, :left, :right])
+}
+
+// A mail-only precinct has such a cell, but so does one that the mapping forgot.
+fn uncovered_cells(county: Mapping) -> Text {
+  covered = Set.of(county.sources.flat_map(source => source.cells))
+  var text = ""
+  for precinct in 0..county.precincts.size {
+    for method in 0..county.methods.size {
+      cell = Cell { precinct, method }
+      if not covered.has(cell) { text.add("{county.unit_name([cell])}\n") }
+    }
+  }
+
+  text
+}

@@ -1,0 +1,34 @@
+const sample_mapping: Str = embed "../example/mapping.json"
+const header = "counting_group,ballot_version,contest,candidate,party,votes\n"
+
+fn report_on(rows: Str, mapping_text: Str = sample_mapping) -> Text {
+  county = mapping.parse(mapping_text)
+  full_text(county, remodel.into_units(header + rows, county))
+}
+
+test "before anything is counted, no candidate is shown with zero" {
+  lines = report_on("").lines().map(line => "{line}")
+  expect lines[0] == "Alder: 0 of 8 units complete, 0 votes exported, 0 withheld"
+  expect lines.has("  Governor      Reyes, Ada    unreported")
+  expect not lines[1..].any(line => line.words().has("0"))
+}
+
+test "a partial unit tells a reported zero from a missing count" {
+  expected = """
+    Governor in P1:poll, waiting for Town Hall (A)
+      Reyes, Ada  unreported
+      Stone, Bo            0
+    """
+  expect report_on("Town Hall,A,Governor,\"Stone, Bo\",REP,0\n").contains(indented(expected))
+}
+
+test "a source that mixes methods is named, in just the contests that it affects" {
+  mixed = sample_mapping.replace(`Box", "methods": [`, `Box", "methods": ["poll", `)
+  expected = "P3:poll+P3:mail\n  counted together by: Drop Box (B)\n  in: Governor"
+  expect report_on("", mixed).contains(indented(expected))
+}
+
+test "a method that no group counts is listed" {
+  with_early = sample_mapping.replace(`["poll", "mail"]`, `["poll", "mail", "early"]`)
+  expect report_on("", with_early).ends_with("covers\n  P1:early\n  P2:early\n  P3:early\n")
+}
