@@ -1,5 +1,6 @@
 // Reads the mapping, and works out from it which sources the county should report.
 import json { Json }
+import scan
 import ./contests { Contest }
 import ./names { InvalidMapping, Name, NameList, Names }
 import ./partition { Cell }
@@ -41,9 +42,10 @@ pub type Mapping {
   pub readonly sources: List<Source>,
 }
 
-pub fn parse(contents: [u8]) -> Mapping {
-  file = json.decode_strict<MappingFile>(contents) catch e {
-    fail InvalidMapping { message: "{e}" }
+pub fn parse(text: Str) -> Mapping {
+  file = json.decode_strict<MappingFile>(text) catch e {
+    offset = e.offset else fail InvalidMapping { message: "{e}" }
+    fail InvalidMapping { message: "line {scan.position(text, offset).line}: {e}" }
   }
 
   contests.check_all(file.contests)

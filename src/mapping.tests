@@ -84,5 +84,9 @@ test "a misspelled field can't silently withhold a candidate" {
 }
 
 test "a unit's name always splits back into its cells" {
-  expect problem_after("P1", each("P+1", "P:1")) == `"precincts[0]": can't have a + or a :`
+  expect problem_after("P1", each("P+1", "P:1")) == `line 3: "precincts[0]": can't have a + or a :`
+}
+
+test "a syntax error is given its line" {
+  expect problem_after(`"GOV",`, `"GOV";`).starts_with("line 9: ")
 }
