@@ -1,0 +1,54 @@
+#!/bin/sh
+# Runs a county as large as any: 5,000 precincts, 3 methods, 40 contests and 2.4 million rows.
+# Each mail group overlaps the next, so that all the mail forms one unit, by the longest chain.
+set -eu
+
+awk -v precincts=5000 -v contests=40 '
+function names(prefix, count,    i, list) {
+  for (i = 1; i <= count; i++) list = list (i > 1 ? "," : "") "\"" prefix i "\""
+  return "[" list "]"
+}
+
+function map(text) { print text > "mapping.json" }
+
+function row(group_name, contest, candidate, party,    votes) {
+  votes = int(rand() * 500)
+  print group_name ",V,K" contest "," candidate "," party "," votes > "export.csv"
+  total["K" contest " " candidate] += votes
+}
+
+function group(name, method, covered,    k) {
+  map((groups++ ? "," : "") "{\"name\":\"" name "\",\"methods\":[\"" method "\"],")
+  map("\"precincts\":[" covered "]}")
+  for (k = 1; k <= contests; k++) {
+    row(name, k, "ada", "D"); row(name, k, "ada", "W")
+    row(name, k, "bo", "R"); row(name, k, "bo", "C")
+  }
+}
+
+BEGIN {
+  print "counting_group,ballot_version,contest,candidate,party,votes" > "export.csv"
+  map("{\"county\":\"Large\",\"methods\":[\"poll\",\"early\",\"mail\"],")
+  map("\"precincts\":" names("P", precincts) ",\"contests\":[")
+  for (k = 1; k <= contests; k++) {
+    map((k > 1 ? "," : "") "{\"name\":\"K" k "\",\"state_id\":\"K" k "\",\"candidates\":[")
+    map("{\"name\":\"ada\",\"state_id\":\"ada\",\"parties\":[\"D\",\"W\"]},")
+    map("{\"name\":\"bo\",\"state_id\":\"bo\",\"parties\":[\"R\",\"C\"]}]}")
+  }
+  map("],\"ballot_versions\":[{\"name\":\"V\",\"precincts\":" names("P", precincts))
+  map(",\"contests\":" names("K", contests) "}],\"counting_groups\":[")
+  for (p = 1; p <= precincts; p++) {
+    group("Poll " p, "poll", "\"P" p "\"")
+    group("Early " p, "early", "\"P" p "\"")
+    if (p > 1) group("Mail " p, "mail", "\"P" (p - 1) "\",\"P" p "\"")
+  }
+  map("]}")
+  for (key in total) print key, total[key] > "county-totals"
+}'
+
+"$PROGRAM" mapping.json export.csv out > summary
+grep -q '^Large: 400,040 of 400,040 units complete, .* 0 withheld$' summary
+
+awk -F, 'NR > 1 { total[$2 " " $5] += $6 } END { for (key in total) print key, total[key] }' \
+  out/results.csv | sort > state-totals
+sort county-totals | diff - state-totals
