@@ -22,3 +22,20 @@ and one voting method. A *unit* is a set of cells that the state gets one figure
 4. A unit is complete only when all its sources have reported, and then the state gets its figures.
 5. An unreported count never appears as zero.
 6. A run's files appear together or not at all, and never replace anything.
+
+## Other rules
+- A source has reported in a contest only when every line of every candidate has, including those
+  with no state id. An export that omits its zero rows therefore leaves units incomplete.
+- Votes in a row marked `reported` = `no` are part of the county's total, and are withheld.
+- Names match exactly, including case and spaces. Votes are plain digits.
+- An unknown column or mapping field is refused, since it may be a misspelled `reported` or
+  `state_id`.
+- An export whose last line has no line ending is refused, since a copy that was cut short could
+  turn 123 votes into 12.
+- A mapping is refused if a precinct has no ballot version, a contest is on none, no group counts
+  some version in a precinct that uses it, or a group's precincts and listed versions don't agree.
+- Contests can't share a state id, and nor can a contest's candidates. A contest has one if and only
+  if at least one of its candidates does.
+- A cell that no source covers, such as the polls of a mail-only precinct, is in no unit. The report
+  lists it.
+- The summary counts a unit once for each contest that the state takes.
