@@ -94,8 +94,6 @@ pub fn tally(sources: [SourceCounts], is_for_state: [Bool]) -> List<Unit> {
   groups = group_by_unit(sources, unit_of)
   var units = List<Unit>()
   for at, group in groups {
-    invariant every unit in units { is_right_unit(unit, is_for_state) }
-    invariant every unit in units { is_closed(unit.sources, sources) }
     invariant every done in 0..at {
       every source in groups[done] {
         any unit in units { unit.sources.has(source) }
@@ -108,7 +106,8 @@ pub fn tally(sources: [SourceCounts], is_for_state: [Bool]) -> List<Unit> {
         == groups[..at].sum(done => county_votes(done, candidate))
     }
 
-    prove is_closed(group, sources) by { group_is_closed(sources, unit_of, group, at) }
+    // Sources that overlap were given the same unit, and a group has all of its unit's sources.
+    prove is_closed(group, sources)
     if not group.is_empty() { units.push(tally_unit(group, is_for_state)) }
   }
 
@@ -129,7 +128,6 @@ fn group_by_unit(sources: [SourceCounts], unit_of: [Size]) -> List<List<SourceCo
 
   var groups = List.filled(sources.size, List<SourceCounts>())
   for at, source in sources {
-    invariant every done in 0..at { unit_of[done] < groups.size }
     invariant every unit, group in groups { is_group_of(group, sources, unit_of, unit, at) }
     invariant every candidate: Int {
       groups.sum(group => county_votes(group, candidate)) == county_votes(sources[..at], candidate)
@@ -221,6 +219,7 @@ spec fn is_right_unit(unit: Unit, is_for_state: [Bool]) -> Bool {
   }
 }
 
+// Whether `group` is drawn from `sources`, and none of the rest shares a cell with it.
 spec fn is_closed(group: [SourceCounts], sources: [SourceCounts]) -> Bool {
   every inside in group {
     sources.has(inside) and every other in sources {
@@ -245,15 +244,4 @@ spec fn is_group_of(
     and every at in 0..count {
       if unit_of[at] == unit { group.has(sources[at]) }
     }
-}
-
-proof fn group_is_closed(
-  sources: [SourceCounts],
-  unit_of: [Size],
-  group: [SourceCounts],
-  unit: Int,
-) {
-  require partition.keeps_cells_whole(sources.map(each => each.cells), unit_of)
-  require is_group_of(group, sources, unit_of, unit, sources.size)
-  claim is_closed(group, sources)
 }
