@@ -1,6 +1,7 @@
 // Compares what's written with a slow model of SPEC.md, on small generated counties.
 import random
-import ./generated_county { County, Total }
+import ./generated_county { County, Total, method_count, precinct_count }
+import ./report
 import ./state_files
 
 // One unit of one contest, with the totals that lie in it.
@@ -83,6 +84,126 @@ fn model_completeness(units: [ModelUnit]) -> Text {
   text
 }
 
+fn exported_totals(county: County, units: [ModelUnit]) -> List<Total> {
+  complete = units.filter(unit => unit.is_complete()).flat_map(unit => unit.totals)
+  complete.filter(total => not county.contests[total.contest].candidates[total.candidate].is_local)
+}
+
+fn model_summary(county: County, totals: [Total], units: [ModelUnit]) -> Text {
+  exported = votes_of(exported_totals(county, units))
+  withheld = votes_of(totals) - exported
+  "C: {units.count(unit => unit.is_complete())} of {units.size.with_noun("unit")} complete, "
+    + "{exported.with_noun("vote")} exported, {withheld.with_commas()} withheld"
+}
+
+fn shown_total(totals: [Total]) -> Text {
+  if has_begun(totals) { votes_of(totals).with_commas() } else { "unreported" }
+}
+
+// The lines of each of the report's sections that depend on the contests.
+data Sections {
+  received: List<Text> = ["Contest Candidate County total Exported Withheld"],
+  combined_cells: List<Text> = [],
+  combined_sources: List<Text> = [],
+  combined_lines: List<Text> = [],
+  incomplete: List<Text> = [],
+  local: List<Text> = [],
+}
+
+fn Sections.add_candidates(edit self, county: County, totals: [Total], exported: [Total]) {
+  for contest, listed in county.contests {
+    for at, candidate in listed.candidates {
+      name = "K{contest} N{at}"
+      own = totals.filter(total => total.contest == contest and total.candidate == at)
+      sent = votes_of(exported.filter(total => total.contest == contest and total.candidate == at))
+      split = "{sent.with_commas()} {(votes_of(own) - sent).with_commas()}"
+      @received.push("{name} {shown_total(own)} {if has_begun(own) { split } else { "" }}")
+      if candidate.is_local {
+        @local.push("{name} {shown_total(own)}")
+      } else if candidate.parties().size > 1 {
+        for party in candidate.parties() {
+          on_line = own.filter(total => total.party == party)
+          @combined_lines.push("{name} {party} {shown_total(on_line)}")
+        }
+      }
+    }
+  }
+}
+
+fn Sections.add_unit(edit self, county: County, unit: ModelUnit) {
+  wide = sources_of(unit.totals.filter(total => total.cells.size > 1))
+  if unit.name.has('+') {
+    add_loss(edit @combined_cells, unit, "counted together by", wide)
+  }
+
+  sources = sources_of(unit.totals)
+  if sources.size > 1 {
+    add_loss(edit @combined_sources, unit, "the sum of", sources)
+  }
+
+  if unit.is_complete() { return }
+  @incomplete.push("K{unit.contest} in {unit.name}, waiting for {unit.awaited().join("; ")}")
+  for at, candidate in county.contests[unit.contest].candidates {
+    if has_begun(unit.totals) and not candidate.is_local {
+      @incomplete.push("  N{at} {shown_total(unit.totals.filter(total => total.candidate == at))}")
+    }
+  }
+}
+
+// An entry has three lines. If one has the same first two, the contest is added to its third.
+fn add_loss(edit lines: List<Text>, unit: ModelUnit, label: Str, sources: [Text]) {
+  cause = "  {label}: {sources.join("; ")}"
+  for at in 0..lines.size by 3 {
+    if lines[at] == unit.name and lines[at + 1] == cause {
+      lines[at + 2].add("; K{unit.contest}")
+      return
+    }
+  }
+
+  lines.append([unit.name, cause, "  in: K{unit.contest}"])
+}
+
+fn model_uncovered(totals: [Total]) -> List<Text> {
+  var lines = List<Text>()
+  for precinct in 0..precinct_count {
+    for method in 0..method_count {
+      is_covered = totals.any(total => total.cells.has((precinct, method)))
+      if not is_covered { lines.push("P{precinct}:M{method}") }
+    }
+  }
+
+  lines
+}
+
+fn model_section(title: Str, lines: [Text]) -> Text {
+  "\n{title}\n  {if lines.is_empty() { "none" } else { lines.join("\n  ") }}\n"
+}
+
+fn model_report(county: County, totals: [Total], units: [ModelUnit]) -> Text {
+  var lines = Sections {}
+  lines.add_candidates(county, totals, exported_totals(county, units))
+  for unit in units { lines.add_unit(county, unit) }
+  [
+    "{model_summary(county, totals, units)}\n",
+    model_section("Votes received so far", lines.received),
+    model_section("Lost: precincts and methods that can't be told apart", lines.combined_cells),
+    model_section(
+      "Lost: groups and ballot versions that are added together",
+      lines.combined_sources,
+    ),
+    model_section("Lost: party lines that are added together", lines.combined_lines),
+    model_section("Withheld: units that aren't complete", lines.incomplete),
+    model_section("Withheld: candidates that have no state id", lines.local),
+    model_section("Left out: precincts and methods that no source covers", model_uncovered(totals)),
+  ].join("")
+}
+
+// Keeps each line's indent and words. The example's report shows how columns are lined up.
+fn without_padding(text: Str) -> List<Text> {
+  text.lines()
+    .map(line => " ".repeat(line.size - line.trim_start().size) + line.words().list().join(" "))
+}
+
 test "every file matches the model, and no vote is lost" (county: County, seed: u32) {
   var rng = random.new(seed)
   totals = county.totals(edit rng)
@@ -101,4 +222,7 @@ test "every file matches the model, and no vote is lost" (county: County, seed: 
 
   expect state_files.results_csv(parsed, results) == model_results(county, units)
   expect state_files.completeness_csv(parsed, results) == model_completeness(units)
+  expect report.summary(parsed, results) == model_summary(county, totals, units)
+  expect without_padding(report.full_text(parsed, results))
+    == without_padding(model_report(county, totals, units))
 }
