@@ -38,4 +38,6 @@ and one voting method. A *unit* is a set of cells that the state gets one figure
   if at least one of its candidates does.
 - A cell that no source covers, such as the polls of a mail-only precinct, is in no unit. The report
   lists it.
+- A total in the report is `0` only if every count in it is a reported zero. It's `0 so far` if some
+  are still out, and `unreported` if none has arrived. Any other total is the votes received so far.
 - The summary counts a unit once for each contest that the state takes.

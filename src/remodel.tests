@@ -97,7 +97,9 @@ fn model_summary(county: County, totals: [Total], units: [ModelUnit]) -> Text {
 }
 
 fn shown_total(totals: [Total]) -> Text {
-  if has_begun(totals) { votes_of(totals).with_commas() } else { "unreported" }
+  if votes_of(totals) > 0 { return votes_of(totals).with_commas() }
+  if totals.all(total => total.is_reported) { return "0" }
+  if has_begun(totals) { "0 so far" } else { "unreported" }
 }
 
 // The lines of each of the report's sections that depend on the contests.

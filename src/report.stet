@@ -48,10 +48,18 @@ fn section(title: Str, body: Str) -> Text {
 fn indented(text: Str) -> Text { text.lines().map(line => "  {line}\n").join("") }
 
 fn total_text(counts: [Count]) -> Text {
-  claim if counts.all(count => count is :missing) { result == "unreported" }
+  claim (result == "unreported") == counts.all(count => count is :missing)
+
+  spec received = counts.sum(count => count.votes())
+  claim if received > 0 { result == decimal_with_commas(received) }
+
+  // Nobody reads that a candidate has no votes, while a count that may have some is still out.
+  claim (result == "0") == (counts.size > 0 and counts.all(count => count is :reported(0)))
 
   if counts.all(count => count is :missing) { return "unreported" }
-  counts.sum(count => count.votes()).with_commas()
+  votes = counts.sum(count => count.votes())
+  if votes == 0 and counts.any(count => count is not :reported(_)) { return "0 so far" }
+  votes.with_commas()
 }
 
 fn line_counts(race: ContestResult, candidate: Size, line: Size) -> List<Count> {

@@ -22,6 +22,21 @@ test "a partial unit tells a reported zero from a missing count" {
   expect report_on("Town Hall,A,Governor,\"Stone, Bo\",REP,0\n").contains(indented(expected))
 }
 
+test "one reported zero doesn't make the missing counts beside it look like zeros" {
+  rows = `
+    Firehouse,B,Governor,"Reyes, Ada",WFP,0
+    Firehouse,B,Library Levy,No,,0
+    `
+  lines = report_on("{rows}\n").lines().map(line => line.words().list().join(" "))
+  expect lines[1..].filter(line => line.words().has("0")) == [
+    "Governor Reyes, Ada 0 so far 0 0",
+    "Library Levy No 0 so far 0 0",
+    "Governor Reyes, Ada WFP 0 so far",
+    "Reyes, Ada 0 so far",
+    "Library Levy No 0 so far",
+  ]
+}
+
 test "a source that mixes methods is named, in just the contests that it affects" {
   mixed = sample_mapping.replace(`Box", "methods": [`, `Box", "methods": ["poll", `)
   expected = "P3:poll+P3:mail\n  counted together by: Drop Box (B)\n  in: Governor"
