@@ -20,21 +20,24 @@ pub spec fn keeps_cells_whole(coverage: [List<Cell>], unit_of: [Int]) -> Bool {
   }
 }
 
-// Given the cells that each source covers, returns each source's unit. A unit is named by the
-// position of its first source.
-pub fn smallest_units(coverage: [List<Cell>]) -> List<Size> {
-  claim keeps_cells_whole(coverage, result)
-
-  // Sources that are combined here are combined in every other valid choice of units.
-  claim every other: [Int] {
+// Whether sources that share a unit in `unit_of` do so in every other valid choice of units.
+pub spec fn is_finest(coverage: [List<Cell>], unit_of: [Int]) -> Bool {
+  unit_of.size == coverage.size and every other: [Int] {
     if keeps_cells_whole(coverage, other) {
       every a in 0..coverage.size {
         every b in 0..coverage.size {
-          if result[a] == result[b] { other[a] == other[b] }
+          if unit_of[a] == unit_of[b] { other[a] == other[b] }
         }
       }
     }
   }
+}
+
+// Given the cells that each source covers, returns each source's unit. A unit is named by the
+// position of its first source.
+pub fn smallest_units(coverage: [List<Cell>]) -> List<Size> {
+  claim keeps_cells_whole(coverage, result)
+  claim is_finest(coverage, result)
 
   owners = choose_owners(coverage)
   var units = graph.UnionFind.new()

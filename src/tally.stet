@@ -90,6 +90,14 @@ pub fn tally(sources: [SourceCounts], is_for_state: [Bool]) -> List<Unit> {
     any unit in result { unit.sources.has(source) }
   }
 
+  // No source and no unit is listed twice, even with no votes, and no cell is in two units.
+  claim lists_each_source_once(result, sources)
+  claim every unit in result { not unit.sources.is_empty() }
+  claim are_apart(result)
+
+  // Cells are combined only where a source forces it.
+  claim every unit in result { is_indivisible(unit.sources, sources) }
+
   unit_of = partition.smallest_units(sources.map(each => each.cells))
   groups = group_by_unit(sources, unit_of)
   var units = List<Unit>()
@@ -105,6 +113,22 @@ pub fn tally(sources: [SourceCounts], is_for_state: [Bool]) -> List<Unit> {
           + units.sum(unit => figure_of(unit, candidate).withheld_votes())
         == groups[..at].sum(done => county_votes(done, candidate))
     }
+
+    invariant every source: SourceCounts {
+      units.sum(unit => unit.sources.count_of(source))
+        == groups[..at].sum(done => done.count_of(source))
+    }
+
+    invariant every unit in units {
+      any done in 0..at { unit.sources == groups[done] }
+    }
+
+    invariant are_apart(units)
+    invariant every unit in units { is_indivisible(unit.sources, sources) }
+
+    prove every done in 0..at { not overlap(groups[done], group) }
+    prove every unit in units { not overlap(unit.sources, group) }
+    proof group_is_indivisible(group, sources, unit_of, at)
 
     // Sources that overlap were given the same unit, and a group has all of its unit's sources.
     prove is_closed(group, sources)
@@ -126,11 +150,19 @@ fn group_by_unit(sources: [SourceCounts], unit_of: [Size]) -> List<List<SourceCo
     result.sum(group => county_votes(group, candidate)) == county_votes(sources, candidate)
   }
 
+  claim every source: SourceCounts {
+    result.sum(group => group.count_of(source)) == sources.count_of(source)
+  }
+
   var groups = List.filled(sources.size, List<SourceCounts>())
   for at, source in sources {
     invariant every unit, group in groups { is_group_of(group, sources, unit_of, unit, at) }
     invariant every candidate: Int {
       groups.sum(group => county_votes(group, candidate)) == county_votes(sources[..at], candidate)
+    }
+
+    invariant every each: SourceCounts {
+      groups.sum(group => group.count_of(each)) == sources[..at].count_of(each)
     }
 
     groups[unit_of[at]].push(source)
@@ -228,6 +260,45 @@ spec fn is_closed(group: [SourceCounts], sources: [SourceCounts]) -> Bool {
   }
 }
 
+spec fn lists_each_source_once(units: [Unit], sources: [SourceCounts]) -> Bool {
+  every source: SourceCounts {
+    units.sum(unit => unit.sources.count_of(source)) == sources.count_of(source)
+  }
+}
+
+spec fn touches(source: SourceCounts, area: [Cell]) -> Bool {
+  any cell in source.cells { area.has(cell) }
+}
+
+spec fn lies_in(source: SourceCounts, area: [Cell]) -> Bool {
+  every cell in source.cells { area.has(cell) }
+}
+
+spec fn overlap(group: [SourceCounts], others: [SourceCounts]) -> Bool {
+  any source in group {
+    any other in others { touches(source, other.cells) }
+  }
+}
+
+spec fn are_apart(units: [Unit]) -> Bool {
+  every a in 0..units.size {
+    every b in 0..units.size { a == b or not overlap(units[a].sources, units[b].sources) }
+  }
+}
+
+spec fn divides_no_source(area: [Cell], sources: [SourceCounts]) -> Bool {
+  every source in sources { lies_in(source, area) or not touches(source, area) }
+}
+
+// Whether every set of cells that could be given an exact figure has all of `group` or none of it.
+spec fn is_indivisible(group: [SourceCounts], sources: [SourceCounts]) -> Bool {
+  every area: [Cell] {
+    if divides_no_source(area, sources) and any source in group { touches(source, area) } {
+      every source in group { lies_in(source, area) }
+    }
+  }
+}
+
 // Whether `group` holds just the sources of `unit`, among the first `count`.
 spec fn is_group_of(
   group: [SourceCounts],
@@ -244,4 +315,33 @@ spec fn is_group_of(
     and every at in 0..count {
       if unit_of[at] == unit { group.has(sources[at]) }
     }
+}
+
+proof fn group_is_indivisible(
+  group: [SourceCounts],
+  sources: [SourceCounts],
+  unit_of: [Size],
+  unit: Int,
+) {
+  require sources.size <= 1 << 48
+  require partition.is_finest(sources.map(each => each.cells), unit_of)
+  require is_group_of(group, sources, unit_of, unit, sources.size)
+  claim is_indivisible(group, sources)
+
+  // An area and the rest of the county are a valid choice of two units.
+  prove every area: [Cell] {
+    if divides_no_source(area, sources) {
+      every a in group {
+        every b in group { touches(a, area) == touches(b, area) }
+      }
+    }
+  } by {
+    sides = sources.map(each => if touches(each, area) { 1 } else { 0 })
+    prove partition.keeps_cells_whole(sources.map(each => each.cells), sides)
+    prove every a in 0..sources.size {
+      every b in 0..sources.size {
+        if unit_of[a] == unit_of[b] { sides[a] == sides[b] }
+      }
+    }
+  }
 }
