@@ -2,23 +2,44 @@
 import ./contests { Contest }
 import ./county_export
 import ./mapping { Mapping }
-import ./tally { Unit }
+import ./tally { SourceCounts, Unit }
 
-pub data ContestResult {
-  contest: Contest,
-  units: List<Unit>,  // in the state's order
+// The writers take nothing but these, and no other module can make or change one.
+pub type ContestResult {
+  pub readonly contest: Contest,
+  pub readonly units: List<Unit>,                       // in the state's order
+  pub readonly sources: ProofOnly<List<SourceCounts>>,  // the counts that were read
+}
+  claim tally.keeps_the_rules(@units, @sources, has_state_id(@contest))
+
+spec fn has_state_id(contest: Contest) -> [Bool] {
+  contest.candidates.map(candidate => candidate.state_id is not none)
 }
 
 // Each contest has its own units, so a source only combines cells in the contests on its ballot.
 pub fn into_units(export: Str, county: Mapping) -> List<ContestResult> {
+  // Every export that can be read is remodeled, and each contest gets its own counts.
+  claim if county_export.parse(export, county) returns counts {
+    succeeds and result.size == counts.size and every at, race in result {
+      county.contests.get(at) == race.contest and race.sources == counts[at]
+    }
+  } else {
+    fails
+  }
+
   var results = List<ContestResult>()
   for at, sources in county_export.parse(export, county) {
-    contest = county.contests[at]
-    is_for_state = contest.candidates.map(candidate => candidate.state_id is not none)
-    var units = tally.tally(sources, is_for_state)
-    units.sort_by(unit => unit.cells()[0])
-    results.push(ContestResult { contest, units })
+    results.push(ContestResult(county.contests[at], sources))
   }
 
   results
+}
+
+fn ContestResult.new(contest: Contest, sources: [SourceCounts]) -> ContestResult {
+  claim result.contest == contest and result.sources == sources
+
+  is_for_state = contest.candidates.map(candidate => candidate.state_id is not none)
+  var units = tally.tally(sources, is_for_state)
+  units.sort_by(unit => unit.cells()[0])
+  ContestResult { contest, units, sources: proof_only(sources) }
 }

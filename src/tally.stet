@@ -51,6 +51,8 @@ pub type Status = complete | partial | unreported
 
 pub fn Unit.status(self) -> Status {
   claim (result is :complete) == have_all_reported(@sources)
+  claim (result is :unreported)
+    == (not have_all_reported(@sources) and @figures.all(figure => figure is :unreported))
 
   if @sources.all(each => each.has_reported()) { return :complete }
   if @figures.all(figure => figure is :unreported) { :unreported } else { :partial }
@@ -58,45 +60,65 @@ pub fn Unit.status(self) -> Status {
 
 // The ids of the sources that haven't fully reported.
 pub fn Unit.awaited_sources(self) -> List<Size> {
+  claim result
+    == @sources.filter(source => not have_all_reported([source])).map(source => source.id)
+  claim result.is_empty() == (@status() is :complete)
+
   @sources.filter_map(source => if source.has_reported() { none } else { source.id })
 }
 
 // The cells that the unit's sources cover, in the state's order.
 pub fn Unit.cells(self) -> List<Cell> {
+  claim every cell: Cell {
+    result.has(cell) == any source in @sources { source.cells.has(cell) }
+  }
+
+  claim every at in 1..result.size { result[at - 1] < result[at] }
+
   var cells = @sources.flat_map(each => each.cells).sorted()
   cells.dedup()
   cells
 }
 
-// `is_for_state` says, for each candidate, whether the state takes that candidate's votes.
-pub fn tally(sources: [SourceCounts], is_for_state: [Bool]) -> List<Unit> {
-  require every each in sources { has_lines_for(each, is_for_state.size) }
-
+// Rules 1 to 5 of NOTES.md, for one contest's units. `is_for_state` says, for each candidate,
+// whether the state takes that candidate's votes.
+pub spec fn keeps_the_rules(units: [Unit], sources: [SourceCounts], is_for_state: [Bool]) -> Bool {
   // No vote is lost or counted twice.
-  claim every candidate in 0..is_for_state.size {
-    result.sum(unit => figure_of(unit, candidate).exported_votes())
-        + result.sum(unit => figure_of(unit, candidate).withheld_votes())
+  adds_up = every candidate in 0..is_for_state.size {
+    exported_votes(units, candidate) + withheld_votes(units, candidate)
       == county_votes(sources, candidate)
   }
 
-  // Each figure comes from its own unit's sources, whole.
-  claim every unit in result { is_right_unit(unit, is_for_state) }
+  // Each figure comes from its own unit's sources, whole, and is exported just when it's due.
+  has_right_figures = every unit in units { is_right_unit(unit, is_for_state) }
 
   // A unit has every source that touches it, so none is overlooked when it's called complete.
-  claim every unit in result { is_closed(unit.sources, sources) }
-
-  // Even a source with no votes has a unit.
-  claim every source in sources {
-    any unit in result { unit.sources.has(source) }
-  }
-
-  // No source and no unit is listed twice, even with no votes, and no cell is in two units.
-  claim lists_each_source_once(result, sources)
-  claim every unit in result { not unit.sources.is_empty() }
-  claim are_apart(result)
+  divides_nothing = every unit in units { is_closed(unit.sources, sources) }
 
   // Cells are combined only where a source forces it.
-  claim every unit in result { is_indivisible(unit.sources, sources) }
+  is_smallest = every unit in units {
+    not unit.sources.is_empty() and is_indivisible(unit.sources, sources)
+  }
+
+  // Even a source with no votes has a unit.
+  omits_nothing = every source in sources {
+    any unit in units { unit.sources.has(source) }
+  }
+
+  // No source is listed twice, even with no votes, and no cell is in two units.
+  repeats_nothing = lists_each_source_once(units, sources) and are_apart(units)
+
+  adds_up
+    and has_right_figures
+    and divides_nothing
+    and is_smallest
+    and omits_nothing
+    and repeats_nothing
+}
+
+pub fn tally(sources: [SourceCounts], is_for_state: [Bool]) -> List<Unit> {
+  require every each in sources { has_lines_for(each, is_for_state.size) }
+  claim keeps_the_rules(result, sources, is_for_state)
 
   unit_of = partition.smallest_units(sources.map(each => each.cells))
   groups = group_by_unit(sources, unit_of)
@@ -109,8 +131,7 @@ pub fn tally(sources: [SourceCounts], is_for_state: [Bool]) -> List<Unit> {
     }
 
     invariant every candidate in 0..is_for_state.size {
-      units.sum(unit => figure_of(unit, candidate).exported_votes())
-          + units.sum(unit => figure_of(unit, candidate).withheld_votes())
+      exported_votes(units, candidate) + withheld_votes(units, candidate)
         == groups[..at].sum(done => county_votes(done, candidate))
     }
 
@@ -208,6 +229,14 @@ spec fn lines_of(source: SourceCounts, candidate: Int) -> [Count] {
 
 spec fn figure_of(unit: Unit, candidate: Int) -> Figure {
   unit.figures.get(candidate) else :unreported
+}
+
+pub spec fn exported_votes(units: [Unit], candidate: Int) -> Int {
+  units.sum(unit => figure_of(unit, candidate).exported_votes())
+}
+
+pub spec fn withheld_votes(units: [Unit], candidate: Int) -> Int {
+  units.sum(unit => figure_of(unit, candidate).withheld_votes())
 }
 
 spec fn votes_in(count: Count) -> Int {
