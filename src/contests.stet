@@ -1,6 +1,6 @@
 // The county's contests, candidates and party lines, and what the state calls them.
 import json { Json }
-import ./names { InvalidMapping, Name, Names }
+import ./names { InvalidMapping, Name, Names, has_no_repeats }
 
 pub data Contest {
   name: Name,
@@ -22,7 +22,12 @@ pub Contest is Json
 
 // Refuses anything that would let two contests, candidates or lines be mistaken for each other.
 pub fn check_all(contests: [Contest]) {
-  _ = Names("contest", contests.flat_map(contest => contest.titles()))
+  claim if succeeds { are_unambiguous(contests) }
+
+  titles = contests.flat_map(contest => contest.titles())
+  _ = Names("contest", titles)
+  prove identical(titles, contests.flat_map(contest => titles_of(contest)))
+  proof titles_are_distinct(contests)
   _ = Names("the contest state_id", contests.filter_map(contest => contest.state_id))
   for contest in contests {
     check_candidates(contest) catch e {
@@ -34,6 +39,8 @@ pub fn check_all(contests: [Contest]) {
 pub fn Contest.titles(self) -> List<Name> { [@name] + @aliases }
 
 fn check_candidates(contest: Contest) {
+  claim if succeeds { has_distinct_lines(contest) and is_wholly_mapped(contest) }
+
   state_ids = contest.candidates.filter_map(candidate => candidate.state_id)
   if state_ids.is_empty() != (contest.state_id is none) {
     lacking = if state_ids.is_empty() { "a candidate" } else { "the contest" }
@@ -43,4 +50,52 @@ fn check_candidates(contest: Contest) {
   _ = Names("the state_id", state_ids)
   _ = Names("candidate", contest.candidates.map(candidate => candidate.name))
   for candidate in contest.candidates { _ = Names("party", candidate.parties) }
+}
+
+// The terms that the claims use.
+
+pub spec fn titles_of(contest: Contest) -> List<Name> { [contest.name] + contest.aliases }
+
+// Whether a title, a candidate and a party name at most one line among these contests.
+pub spec fn are_unambiguous(contests: [Contest]) -> Bool {
+  share_no_title(contests)
+    and every contest in contests { has_distinct_lines(contest) and is_wholly_mapped(contest) }
+}
+
+spec fn share_no_title(contests: [Contest]) -> Bool {
+  every at, contest in contests {
+    every earlier in 0..at {
+      every title in titles_of(contest) { not titles_of(contests[earlier]).has(title) }
+    }
+  }
+}
+
+spec fn has_distinct_lines(contest: Contest) -> Bool {
+  has_no_repeats(contest.candidates.map(candidate => candidate.name))
+    and every candidate in contest.candidates { has_no_repeats(candidate.parties) }
+}
+
+// Otherwise votes could be counted as exported, in a contest that the state file leaves out.
+spec fn is_wholly_mapped(contest: Contest) -> Bool {
+  (contest.state_id is not none)
+    == any candidate in contest.candidates { candidate.state_id is not none }
+}
+
+proof fn titles_are_distinct(contests: [Contest]) {
+  require has_no_repeats(contests.flat_map(contest => titles_of(contest)))
+  claim share_no_title(contests)
+
+  last = contests.last() else return
+  rest = contests[..contests.size - 1]
+  earlier = rest.flat_map(contest => titles_of(contest))
+  all = contests.flat_map(contest => titles_of(contest))
+  prove all == earlier + titles_of(last)
+  prove every at, title in earlier { all[at] == title }
+  prove every at, title in titles_of(last) { all[earlier.size + at] == title }
+  prove every title in titles_of(last) { not earlier.has(title) }
+  prove every contest in rest {
+    every title in titles_of(contest) { earlier.has(title) }
+  }
+
+  titles_are_distinct(rest)
 }
