@@ -1,8 +1,10 @@
 // Reads the mapping, and works out from it which sources the county should report.
+part mapping_terms
+
 import json { Json }
 import scan
 import ./contests { Contest }
-import ./names { InvalidMapping, Name, NameList, Names }
+import ./names { InvalidMapping, Name, NameList, Names, has_no_repeats }
 import ./partition { Cell }
 
 // Units are named like P1:mail+P2:mail, which has to split back into its cells.
@@ -41,17 +43,30 @@ pub type Mapping {
   pub readonly contests: List<Contest>,
   pub readonly sources: List<Source>,
 }
+  // A row of the export can name at most one count.
+  claim contests.are_unambiguous(@contests) and have_distinct_names(@sources)
+  claim every source in @sources { has_no_repeats(source.contests) }
 
 pub fn parse(text: Str) -> Mapping {
+  claim if succeeds {
+    json.decode_strict<MappingFile>(text) returns file and is_mapping_of(result, file)
+  }
+
   file = json.decode_strict<MappingFile>(text) catch e {
     offset = e.offset else fail InvalidMapping { message: "{e}" }
     fail InvalidMapping { message: "line {scan.position(text, offset).line}: {e}" }
   }
 
+  Mapping(file)
+}
+
+fn Mapping.new(file: MappingFile) -> Mapping {
+  claim if succeeds { is_mapping_of(result, file) }
+
   contests.check_all(file.contests)
   ballots = Ballots(file)
   _ = Names("counting group", file.counting_groups.map(group => group.name))
-  sources = file.counting_groups.flat_map(group => ballots.sources_of(group))
+  sources = ballots.all_sources(file.counting_groups)
   check_every_ballot_is_counted(file, sources)
   Mapping {
     county_name: file.county,
@@ -78,16 +93,26 @@ type Ballots {
   version_names: List<Name>,
   contests_on: List<List<Size>>,  // by version
   versions_in: List<List<Size>>,  // by precinct
+  file: ProofOnly<MappingFile>,
 }
+  claim @precincts.declared == @file.precincts and @methods.declared == @file.methods
+  claim @version_names == @file.ballot_versions.map(version => version.name)
+  claim @versions.declared == @version_names
+  claim lists_contests(@contests_on, @file, @file.ballot_versions.size)
+  claim lists_versions(@versions_in, @file, @file.ballot_versions.size)
 
 fn Ballots.new(file: MappingFile) -> Ballots {
+  claim if succeeds { result.file == file }
+
   precincts = Names("precinct", file.precincts)
   contest_names = Names("contest", file.contests.map(contest => contest.name))
   var contests_on = List<List<Size>>(), versions_in = List.filled(file.precincts.size, List<Size>())
   for at, version in file.ballot_versions {
+    invariant lists_contests(contests_on, file, at) and lists_versions(versions_in, file, at)
+
     owner = "ballot version \"{version.name}\""
     contests_on.push(contest_names.find_all(version.contests, owner))
-    for precinct in precincts.find_all(version.precincts, owner) { versions_in[precinct].push(at) }
+    add_version(edit versions_in, precincts.find_all(version.precincts, owner), at)
   }
 
   if versions_in.find_where(versions => versions.is_empty()) is some(at) {
@@ -108,17 +133,90 @@ fn Ballots.new(file: MappingFile) -> Ballots {
     version_names,
     contests_on,
     versions_in,
+    file: proof_only(file),
   }
+}
+
+fn add_version(edit versions_in: List<List<Size>>, precincts: [Size], version: Size) {
+  claim versions_in.size == old versions_in.size and every precinct, versions in versions_in {
+    every other: Size {
+      versions.has(other)
+        == ((old versions_in)[precinct].has(other)
+          or (other == version and precincts.has(precinct)))
+    }
+  }
+
+  for precinct in precincts { versions_in[precinct].push(version) }
+}
+
+fn Ballots.all_sources(self, groups: [CountingGroup]) -> List<Source> {
+  proved require has_no_repeats(groups.map(group => group.name))
+  claim if succeeds { are_sources_of(result, groups, @file) }
+
+  var sources = List<Source>()
+  for at, group in groups {
+    invariant are_sources_of(sources, groups[..at], @file)
+
+    added = @sources_of(group)
+    proof sources_join(sources, groups[..at], added, group, @file)
+    prove groups[..at + 1] == groups[..at] + [group]
+    sources.append(added)
+  }
+
+  sources
+}
+
+fn Ballots.sources_of(self, group: CountingGroup) -> List<Source> {
+  claim if succeeds { are_sources_of(result, [group], @file) }
+
+  cells_of = @cells_by_version(group)
+  versions = cells_of.keys().sorted()
+  sources = versions.map(version => Source {
+    group: group.name,
+    version: @version_names[version],
+    cells: cells_of[version].sorted(),
+    contests: @contests_on[version],
+  })
+
+  prove has_no_repeats(versions) and has_no_repeats(@version_names)
+  prove every version: Size { versions.has(version) == cells_of.has(version) }
+  prove every at, version in versions {
+    @file.ballot_versions.get(version) is some(listed)
+      and is_source_of(sources[at], group, listed, @file)
+  }
+
+  prove every at, version in versions {
+    sources[at].group == group.name and sources[at].version == @version_names[version]
+  }
+
+  prove have_distinct_names(sources)
+  prove has_sources_for(sources, group, @file)
+  sources
 }
 
 // A version's ballots can only come from the precincts that use it. That's what lets a group of
 // several precincts be divided exactly.
-fn Ballots.sources_of(self, group: CountingGroup) -> List<Source> {
+fn Ballots.cells_by_version(self, group: CountingGroup) -> Map<Size, List<Cell>> {
+  claim if succeeds {
+    has_right_cells(result, group, @file) and has_every_version(result, group, @file)
+  }
+
   owner = "counting group \"{group.name}\""
   methods = @methods.find_all(group.methods, owner)
   only_versions = @versions.find_all(group.ballot_versions else [], owner)
   var cells_of = Map<Size, List<Cell>>()
-  for at, precinct in @precincts.find_all(group.precincts, owner) {
+  precincts = @precincts.find_all(group.precincts, owner)
+  for at, precinct in precincts {
+    invariant every _, cells in cells_of { not cells.is_empty() }
+    invariant every version: Size {
+      every cell: Cell {
+        has_cell(cells_of, version, cell)
+          == (precincts[..at].has(cell.precinct)
+            and methods.has(cell.method)
+            and counts_in(group, version, cell.precinct, @file))
+      }
+    }
+
     versions = @versions_in[precinct].filter(
       version => group.ballot_versions is none or only_versions.has(version)
     )
@@ -126,9 +224,11 @@ fn Ballots.sources_of(self, group: CountingGroup) -> List<Source> {
       fail InvalidMapping { message: "{owner} has no ballot version for \"{group.precincts[at]}\"" }
     }
 
-    for version in versions {
-      cells_of.get_or_insert(version, []).append(methods.map(method => Cell { precinct, method }))
+    prove every version: Size {
+      versions.has(version) == counts_in(group, version, precinct, @file)
     }
+
+    add_cells(edit cells_of, versions, precinct, methods)
   }
 
   if only_versions.first_where(version => not cells_of.has(version)) is some(unused) {
@@ -137,19 +237,54 @@ fn Ballots.sources_of(self, group: CountingGroup) -> List<Source> {
     }
   }
 
-  cells_of.keys().sorted().map(version => Source {
-    group: group.name,
-    version: @version_names[version],
-    cells: cells_of[version].sorted(),
-    contests: @contests_on[version],
-  })
+  prove every version, cells in cells_of { has_cell(cells_of, version, cells[0]) }
+  prove has_right_cells(cells_of, group, @file)
+  prove every version in 0..@file.ballot_versions.size {
+    every precinct in precincts {
+      if counts_in(group, version, precinct, @file) {
+        has_cell(cells_of, version, Cell { precinct, method: methods[0] })
+      }
+    }
+  }
+
+  cells_of
+}
+
+fn add_cells(
+  edit cells_of: Map<Size, List<Cell>>,
+  versions: [Size],
+  precinct: Size,
+  methods: [Size],
+) {
+  claim every version: Size {
+    cells_of.has(version) == ((old cells_of).has(version) or versions.has(version))
+  }
+
+  claim every version: Size {
+    every cell: Cell {
+      has_cell(cells_of, version, cell)
+        == (has_cell(old cells_of, version, cell)
+          or (versions.has(version) and cell.precinct == precinct and methods.has(cell.method)))
+    }
+  }
+
+  cells = methods.map(method => Cell { precinct, method })
+  for version in versions { cells_of.get_or_insert(version, []).extend(cells) }
 }
 
 // Otherwise a precinct's ballots could be left out, and every unit would still look complete.
 fn check_every_ballot_is_counted(file: MappingFile, sources: [Source]) {
+  claim if succeeds { counts_every_ballot(sources, file) }
+
   var counted = Set<(Text, Text)>()
   for source in sources {
+    invariant every (version, precinct) in counted { is_counted(version, precinct, sources, file) }
+
     for cell in source.cells {
+      invariant every (version, precinct) in counted {
+        is_counted(version, precinct, sources, file)
+      }
+
       _ = counted.add((source.version, file.precincts[cell.precinct]))
     }
   }
