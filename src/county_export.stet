@@ -1,6 +1,9 @@
 // Reads the county's export into a count for every party line that the mapping expects.
+part county_export_proof, county_export_terms
+
 import csv
-import ./mapping { Mapping }
+import ./contests { Candidate, Contest, titles_of }
+import ./mapping { Mapping, Source }
 import ./tally { Count, SourceCounts, Votes }
 
 const required_columns: List<Text> = [
@@ -12,11 +15,19 @@ const optional_columns: List<Text> = ["party", "reported"]
 pub data InvalidExport { messages: List<Text> }
 data InvalidRow { message: Text }
 
-// Returns each contest's sources, in the mapping's order. A count with no row is missing.
+pub type Export {
+  pub readonly by_contest: List<List<SourceCounts>>,  // each in the mapping's order
+  pub readonly rows: ProofOnly<List<Row>>,
+}
+
+// A count with no row is missing.
 //
 // A row that the mapping doesn't expect refuses the whole export. If it were only set aside, the
 // unit that it belongs in would be called complete without it.
-pub fn parse(text: Str, county: Mapping) -> List<List<SourceCounts>> {
+pub fn parse(text: Str, county: Mapping) -> Export {
+  // Each row lands once, on its own source, contest, candidate and party line.
+  claim if succeeds { is_export_of(result, text, county) }
+
   if not text.is_empty() and not text.ends_with("\n") {
     fail InvalidExport {
       messages: ["the last line has no line ending, so its count may have been cut short"],
@@ -26,13 +37,23 @@ pub fn parse(text: Str, county: Mapping) -> List<List<SourceCounts>> {
   read_rows(text, county) catch csv.ParseError(e) { fail InvalidExport { messages: ["{e}"] } }
 }
 
-fn read_rows(text: Str, county: Mapping) -> List<List<SourceCounts>> {
+fn read_rows(text: Str, county: Mapping) -> Export {
+  claim if succeeds { is_export_of(result, text, county) }
+
   var rows = csv.named_reader(text, ',')
+  spec start = rows
+  spec var seen: List<Row> = []
   check_columns(rows.names)
 
   // One slip in the mapping can spoil thousands of rows, so each message is given once.
   var sheet = Sheet(county), lines_with = Map<Text, List<Size>>()
   while rows.next() {
+    invariant after_rows(start, seen.size) is some(reader) and identical(reader, rows)
+    invariant are_first_rows(seen, start)
+    invariant is_sound(sheet, county)
+    invariant if lines_with.is_empty() { sheet.rows == seen }
+
+    spec seen = seen + [row_of(rows)]
     sheet.enter(rows, county) catch e { lines_with.get_or_insert(e.message, []).push(rows.line) }
   }
 
@@ -42,7 +63,8 @@ fn read_rows(text: Str, county: Mapping) -> List<List<SourceCounts>> {
     }
   }
 
-  take sheet.by_contest
+  prove are_rows_of(seen, text)
+  Export { by_contest: take sheet.by_contest, rows: proof_only(seen) }
 }
 
 fn describe_lines(lines: [Size]) -> Text {
@@ -69,6 +91,8 @@ fn to_count(votes: Votes?, is_reported: Bool) -> Count {
 }
 
 fn parse_count(votes: Str, reported: Str) -> Count {
+  claim if succeeds { is_written_as(result, votes, reported) }
+
   is_reported = match reported {
     "yes" => true
     "no" => false
@@ -89,29 +113,70 @@ data Place { contest: Size, source: Size, candidate: Size, line: Size }
 // The counts so far, and the indexes that find a row's place among them.
 type Sheet {
   by_contest: List<List<SourceCounts>>,  // each in order of id
-  contest_ids: Map<Text, Size> = Map(),
-  source_ids: Map<Text, Map<Text, Size>> = Map(),  // by group, and then by version
+  contest_ids: Map<Text, Size>,
+  source_ids: Map<Text, Map<Text, Size>>,  // by group, and then by version
   filled: Set<Place> = Set(),
   total_votes: Int = 0,
+  rows: ProofOnly<List<Row>> = proof_only([]),  // those that were accepted
 }
 
 fn Sheet.new(county: Mapping) -> Sheet {
-  var sheet = Sheet { by_contest: List.filled(county.contests.size, List<SourceCounts>()) }
+  claim is_sound(result, county) and result.rows.is_empty()
+
+  by_contest = blank_counts(county)
+  proof blank_holds_nothing(by_contest, county)
+  Sheet { by_contest, contest_ids: index_contests(county), source_ids: index_sources(county) }
+}
+
+fn index_contests(county: Mapping) -> Map<Text, Size> {
+  claim indexes_contests(result, county)
+
+  var ids = Map<Text, Size>()
   for id, contest in county.contests {
-    for title in contest.titles() { sheet.contest_ids[title] = id }
+    for title in contest.titles() { ids[title] = id }
   }
 
+  ids
+}
+
+fn index_sources(county: Mapping) -> Map<Text, Map<Text, Size>> {
+  claim indexes_sources(result, county)
+
+  var ids = Map<Text, Map<Text, Size>>()
+  for id, source in county.sources { ids.get_or_insert(source.group, Map())[source.version] = id }
+  ids
+}
+
+fn blank_counts(county: Mapping) -> List<List<SourceCounts>> {
+  claim is_laid_out(result, county) and are_blank(result)
+
+  var by_contest = List.filled(county.contests.size, List<SourceCounts>())
   for id, source in county.sources {
-    sheet.source_ids.get_or_insert(source.group, Map())[source.version] = id
-    for contest in source.contests {
+    invariant has_first_sources(by_contest, county, id) and are_blank(by_contest)
+
+    for at, contest in source.contests {
+      invariant by_contest.size == county.contests.size and are_blank(by_contest)
+      invariant every each, sources in by_contest {
+        lists_sources(
+          sources,
+          county,
+          each,
+          if source.contests[..at].has(each) { id + 1 } else { id },
+        )
+      }
+
       counts = county.contests[contest].candidates.map(
         candidate => List.filled(candidate.parties.size, Count.missing)
       )
-      sheet.by_contest[contest].push(SourceCounts { id, cells: source.cells, counts })
+      blank = SourceCounts { id, cells: source.cells, counts }
+      prove belongs_in(blank, county, contest) and is_blank(blank)
+      prove lists_sources(by_contest[contest], county, contest, id)
+      by_contest[contest].push(blank)
+      prove lists_sources(by_contest[contest], county, contest, id + 1)
     }
   }
 
-  sheet
+  by_contest
 }
 
 fn cell(row: csv.Reader, column: Str) -> Str {
@@ -119,6 +184,10 @@ fn cell(row: csv.Reader, column: Str) -> Str {
 }
 
 fn Sheet.enter(edit self, row: csv.Reader, county: Mapping) {
+  proved require is_sound(self, county)
+  claim is_sound(self, county)
+  claim if succeeds { @rows == old @rows + [row_of(row)] }
+
   place = @locate(row, county)
   count = parse_count(cell(row, "votes"), row.get("reported") else "yes")
   if not @filled.add(place) {
@@ -128,10 +197,30 @@ fn Sheet.enter(edit self, row: csv.Reader, county: Mapping) {
   // Every later sum is a part of this one, so none of them can overflow.
   @total_votes = @total_votes.checked_add(count.votes())
     else fail InvalidRow { message: "there are too many votes to add up" }
-  @by_contest[place.contest][place.source].counts[place.candidate][place.line] = count
+
+  spec before = @by_contest
+  proof row_has_one_place(row_of(row), before, county, place)
+  prove is_written_as(count, row_of(row).votes, row_of(row).reported)
+  prove count_at(before, place) is some(:missing)
+  put_count(edit @by_contest, place, count)
+  proof layout_is_kept(before, @by_contest, county)
+  proof row_lands(before, @by_contest, @rows, row_of(row), place, count, county)
+  @rows = proof_only(@rows + [row_of(row)])
+}
+
+fn put_count(edit by_contest: List<List<SourceCounts>>, place: Place, count: Count) {
+  proved require count_at(by_contest, place) is some(:missing)
+  claim gains_count(old by_contest, by_contest, place, count)
+
+  by_contest[place.contest][place.source].counts[place.candidate][place.line] = count
 }
 
 fn Sheet.locate(self, row: csv.Reader, county: Mapping) -> Place {
+  proved require is_indexed(self, county)
+  claim if succeeds {
+    has_label(row_of(row), label_at(@by_contest, county, result))
+  }
+
   version = cell(row, "ballot_version")
   source_id = @find_source(cell(row, "counting_group"), version)
 

@@ -4,7 +4,7 @@ const header = "counting_group,ballot_version,contest,candidate,party,votes,repo
 
 // Okafor's count at the School, after these rows.
 fn school_count(rows: Str) -> Count {
-  parse(header + rows, mapping.parse(sample_mapping))[1][1].counts[0][0]
+  parse(header + rows, mapping.parse(sample_mapping)).by_contest[1][1].counts[0][0]
 }
 
 fn problems_in(text: Str) -> List<Text> {
@@ -14,7 +14,7 @@ fn problems_in(text: Str) -> List<Text> {
 }
 
 test "each row lands on its source, candidate and party line" {
-  governor = parse(sample_export, mapping.parse(sample_mapping))[0]
+  governor = parse(sample_export, mapping.parse(sample_mapping)).by_contest[0]
   expect governor.map(source => source.id) == [0, 1, 2, 3, 4, 5]
   expect governor[4].counts == [[:reported(60), :reported(4)], [:reported(52)], [:reported(0)]]
   expect governor[5].counts == [[:missing, :missing], [:missing], [:missing]]
@@ -31,7 +31,8 @@ test "only a number that the county has reported counts as reported" {
 test "columns are found by name, and two are optional" {
   text =
     "\u{feff}votes,candidate,contest,ballot_version,counting_group\r\n4,No,Library Levy,B,Mail\r\n"
-  expect parse(text, mapping.parse(sample_mapping))[2][1].counts == [[:missing], [:reported(4)]]
+  expect parse(text, mapping.parse(sample_mapping)).by_contest[2][1].counts
+    == [[:missing], [:reported(4)]]
 }
 
 test "every row that the mapping doesn't expect is reported, with each message once" {

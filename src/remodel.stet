@@ -19,18 +19,26 @@ spec fn has_state_id(contest: Contest) -> [Bool] {
 // Each contest has its own units, so a source only combines cells in the contests on its ballot.
 pub fn into_units(export: Str, county: Mapping) -> List<ContestResult> {
   // Every export that can be read is remodeled, and each contest gets its own counts.
-  claim if county_export.parse(export, county) returns counts {
-    succeeds and result.size == counts.size and every at, race in result {
-      county.contests.get(at) == race.contest and race.sources == counts[at]
+  claim succeeds == (county_export.parse(export, county) succeeds)
+  claim if county_export.parse(export, county) returns read {
+    succeeds and result.size == county.contests.size and every at, race in result {
+      race.contest == county.contests[at] and race.sources == read.by_contest[at]
     }
-  } else {
-    fails
   }
 
-  var results = List<ContestResult>()
-  for at, sources in county_export.parse(export, county) {
-    results.push(ContestResult(county.contests[at], sources))
+  // Each candidate's exported and withheld votes add up to the votes in that candidate's rows.
+  claim if succeeds and county_export.parse(export, county) returns read {
+    every race in result {
+      every at, candidate in race.contest.candidates {
+        tally.exported_votes(race.units, at) + tally.withheld_votes(race.units, at)
+          == county_export.total_of(read.rows, race.contest, candidate)
+      }
+    }
   }
+
+  by_contest = county_export.parse(export, county).by_contest
+  var results = List<ContestResult>()
+  for at, sources in by_contest { results.push(ContestResult(county.contests[at], sources)) }
 
   results
 }

@@ -243,7 +243,7 @@ spec fn votes_in(count: Count) -> Int {
   if count is :reported(votes) | :provisional(votes) { votes } else { 0 }
 }
 
-spec fn county_votes(sources: [SourceCounts], candidate: Int) -> Int {
+pub spec fn county_votes(sources: [SourceCounts], candidate: Int) -> Int {
   sources.sum(each => lines_of(each, candidate).sum(count => votes_in(count)))
 }
 

@@ -1,0 +1,164 @@
+// The terms that the export's claims use.
+part of county_export
+
+pub spec fn is_export_of(export: Export, text: Str, county: Mapping) -> Bool {
+  are_rows_of(export.rows, text)
+    and is_laid_out(export.by_contest, county)
+    and holds_just(export.by_contest, export.rows, county)
+    and has_totals_of(export.by_contest, export.rows, county)
+}
+
+// One row of the export, as it's written.
+pub data Row {
+  group: Text,
+  version: Text,
+  contest: Text,
+  candidate: Text,
+  party: Text,
+  votes: Text,
+  reported: Text,
+}
+
+spec fn row_of(reader: csv.Reader) -> Row {
+  opaque
+  Row {
+    group: reader.get("counting_group") else "",
+    version: reader.get("ballot_version") else "",
+    contest: reader.get("contest") else "",
+    candidate: reader.get("candidate") else "",
+    party: reader.get("party") else "",
+    votes: reader.get("votes") else "",
+    reported: reader.get("reported") else "yes",
+  }
+}
+
+// Whether these are all the rows that the csv library finds in the text, in order.
+spec fn are_rows_of(rows: [Row], text: Str) -> Bool {
+  opaque
+  csv.named_reader(text, ',') returns header
+    and are_first_rows(rows, header)
+    and after_rows(header, rows.size + 1) is none
+}
+
+spec fn are_first_rows(rows: [Row], header: csv.Reader) -> Bool {
+  every at, row in rows {
+    after_rows(header, at + 1) is some(reader) and row_of(reader) == row
+  }
+}
+
+spec fn after_rows(header: csv.Reader, count: Int) -> csv.Reader? {
+  if count <= 0 { header } else { advanced(try after_rows(header, count - 1)) }
+}
+
+// A claim can't call `next` itself, since that edits the reader.
+fn advanced(reader: csv.Reader) -> csv.Reader? {
+  var next = copy reader
+  has_row = next.next() catch _ { return none }
+  if has_row { next } else { none }
+}
+
+// "The county's total" for a candidate.
+pub spec fn total_of(rows: [Row], contest: Contest, candidate: Candidate) -> Int {
+  rows.sum(row => if is_for(row, contest, candidate) { value_of_digits(row.votes, 10) } else { 0 })
+}
+
+spec fn is_for(row: Row, contest: Contest, candidate: Candidate) -> Bool {
+  has_title(contest, row.contest) and candidate.name == row.candidate
+}
+
+spec fn has_title(contest: Contest, title: [u8]) -> Bool {
+  any known in titles_of(contest) { known == title }
+}
+
+spec fn is_written_as(count: Count, votes: [u8], reported: [u8]) -> Bool {
+  number = value_of_digits(votes, 10)
+  match count {
+    :reported(known) => reported == "yes" and not votes.is_empty() and known == number
+    :provisional(known) => reported == "no" and known > 0 and known == number
+    :missing => number == 0 and (votes.is_empty() or reported == "no")
+  }
+}
+
+// Whether each contest has just the sources whose ballots it's on, once each, with their cells and
+// with room for each party line.
+spec fn is_laid_out(by_contest: [List<SourceCounts>], county: Mapping) -> Bool {
+  has_first_sources(by_contest, county, county.sources.size)
+}
+
+spec fn has_first_sources(by_contest: [List<SourceCounts>], county: Mapping, count: Int) -> Bool {
+  by_contest.size == county.contests.size
+    and every contest, sources in by_contest { lists_sources(sources, county, contest, count) }
+}
+
+spec fn lists_sources(sources: [SourceCounts], county: Mapping, contest: Int, count: Int) -> Bool {
+  every source in sources { source.id < count and belongs_in(source, county, contest) }
+    and every at, source in sources {
+      every earlier in 0..at { sources[earlier].id < source.id }
+    }
+    and every id, listed in county.sources {
+      if id < count and listed.contests.has(contest) {
+        any source in sources { source.id == id }
+      }
+    }
+}
+
+spec fn belongs_in(source: SourceCounts, county: Mapping, contest: Int) -> Bool {
+  listed = county.sources.get(source.id) else return false
+  candidates = county.contests.get(contest)?.candidates else return false
+  listed.contests.has(contest)
+    and source.cells == listed.cells
+    and source.counts.size == candidates.size
+    and every at, lines in source.counts { lines.size == candidates[at].parties.size }
+}
+
+// What the mapping calls one party line in one source.
+spec data Label { source: Source, contest: Contest, candidate: Candidate, party: Text }
+
+spec fn label_at(by_contest: [List<SourceCounts>], county: Mapping, place: Place) -> Label? {
+  counts = try (try by_contest.get(place.contest)).get(place.source)
+  source = try county.sources.get(counts.id)
+  contest = try county.contests.get(place.contest)
+  candidate = try contest.candidates.get(place.candidate)
+  Label { source, contest, candidate, party: try candidate.parties.get(place.line) }
+}
+
+spec fn count_at(by_contest: [List<SourceCounts>], place: Place) -> Count? {
+  source = try (try by_contest.get(place.contest)).get(place.source)
+  (try source.counts.get(place.candidate)).get(place.line)
+}
+
+spec fn has_label(row: Row, label: Label?) -> Bool {
+  known = label else return false
+  row.group == known.source.group
+    and row.version == known.source.version
+    and is_for(row, known.contest, known.candidate)
+    and row.party == known.party
+}
+
+// Whether each row lands once, on the count that it names, and no count comes from anywhere else.
+spec fn holds_just(by_contest: [List<SourceCounts>], rows: [Row], county: Mapping) -> Bool {
+  every row in rows {
+    any place: Place { has_label(row, label_at(by_contest, county, place)) }
+  }
+    and every place: Place {
+      comes_from(count_at(by_contest, place), rows, label_at(by_contest, county, place))
+    }
+}
+
+spec fn comes_from(count: Count?, rows: [Row], label: Label?) -> Bool {
+  match rows_with(rows, label) {
+    [] => count is none | some(:missing)
+    [row] => count is some(known) and is_written_as(known, row.votes, row.reported)
+    else => false
+  }
+}
+
+spec fn rows_with(rows: [Row], label: Label?) -> [Row] { rows.filter(row => has_label(row, label)) }
+
+spec fn has_totals_of(by_contest: [List<SourceCounts>], rows: [Row], county: Mapping) -> Bool {
+  by_contest.size == county.contests.size and every id, contest in county.contests {
+    every at, candidate in contest.candidates {
+      tally.county_votes(by_contest[id], at) == total_of(rows, contest, candidate)
+    }
+  }
+}
