@@ -17,6 +17,13 @@ data Options {
 
 Options is cli.Cli { mapping as "MAPPING", export as "EXPORT", out as "OUT" }
 
+// Nothing is written in any way but as a whole new folder.
+claim never uses files except [
+  files.read,
+  file_trees.save_tree_with,
+  file_trees.TreeWriter.add_file,
+]
+
 const invalid_input: u8 = 1
 const read_failed: u8 = 2
 const write_failed: u8 = 3
@@ -58,6 +65,11 @@ fn invalid(file: cli.File, messages: [Text]) -> Failure {
 }
 
 fn run(options: Options) {
+  // A run saves at most once, only if both inputs were accepted, and before it prints its summary.
+  claim save_run.calls.size <= 1
+  claim before save_run(_, _) { mapping.parse returned _ and remodel.into_units returned _ }
+  claim before Console.print(_) { save_run returned _ }
+
   mapping_text = read_text(options.mapping)
   county = mapping.parse(mapping_text) catch e { fail invalid(options.mapping, [e.message]) }
   export = read_text(options.export)

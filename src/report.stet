@@ -66,26 +66,58 @@ fn line_counts(race: ContestResult, candidate: Size, line: Size) -> List<Count> 
   race.units.flat_map(unit => unit.sources.map(source => source.counts[candidate][line]))
 }
 
+fn unit_counts(unit: Unit, candidate: Size) -> List<Count> {
+  claim result.sum(count => count.votes()) == tally.county_votes(unit.sources, candidate)
+
+  unit.sources.flat_map(source => source.counts[candidate])
+}
+
 fn candidate_counts(race: ContestResult, candidate: Size) -> List<Count> {
-  race.units.flat_map(unit => unit.sources.flat_map(source => source.counts[candidate]))
+  require candidate < race.contest.candidates.size
+  claim result.sum(count => count.votes()) == tally.county_votes(race.sources, candidate)
+
+  var counts = List<Count>()
+  for at, unit in race.units {
+    invariant counts.sum(count => count.votes())
+      == tally.exported_votes(race.units[..at], candidate)
+        + tally.withheld_votes(race.units[..at], candidate)
+
+    counts.append(unit_counts(unit, candidate))
+  }
+
+  counts
+}
+
+// A candidate's county total, and then the exported and withheld votes, if any count has arrived.
+fn reconciled_figures(race: ContestResult, candidate: Size) -> List<Text> {
+  require candidate < race.contest.candidates.size
+
+  // The three numbers that a reader sees add up.
+  spec total = tally.county_votes(race.sources, candidate)
+  spec exported = tally.exported_votes(race.units, candidate)
+  claim if total > 0 {
+    result.size == 3
+      and result[0] == decimal_with_commas(total)
+      and result[1] == decimal_with_commas(exported)
+      and result[2] == decimal_with_commas(total - exported)
+  }
+
+  received = total_text(candidate_counts(race, candidate))
+  figures = race.units.map(unit => unit.figures[candidate])
+  sent = figures.sum(figure => figure.exported_votes())
+  held = figures.sum(figure => figure.withheld_votes())
+  prove sent == exported
+  prove held == tally.withheld_votes(race.units, candidate)
+  if figures.all(figure => figure is :unreported) { return [received] }
+  [received, sent.with_commas(), held.with_commas()]
 }
 
 fn reconciliation(results: [ContestResult]) -> Text {
   var rows: List<List<Text>> = [["Contest", "Candidate", "County total", "Exported", "Withheld"]]
   for race in results {
     for at, candidate in race.contest.candidates {
-      figures = race.units.map(unit => unit.figures[at])
-      var row: List<Text> = [
-        race.contest.name,
-        candidate.name,
-        total_text(candidate_counts(race, at)),
-      ]
-      if figures.any(figure => figure is not :unreported) {
-        row.push(figures.sum(figure => figure.exported_votes()).with_commas())
-        row.push(figures.sum(figure => figure.withheld_votes()).with_commas())
-      }
-
-      rows.push(row)
+      names: List<Text> = [race.contest.name, candidate.name]
+      rows.push(names + reconciled_figures(race, at))
     }
   }
 
@@ -164,10 +196,7 @@ fn incomplete_units(county: Mapping, results: [ContestResult]) -> Text {
       for at, candidate in race.contest.candidates {
         // The others are listed as having no state id, and no vote should be listed twice.
         if candidate.state_id is not none {
-          rows.push([
-            candidate.name,
-            total_text(unit.sources.flat_map(source => source.counts[at])),
-          ])
+          rows.push([candidate.name, total_text(unit_counts(unit, at))])
         }
       }
 

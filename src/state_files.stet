@@ -1,11 +1,23 @@
 // The two CSV files for the state. Both leave out whatever has no state id.
 import csv
+import ./contests { Contest }
 import ./mapping { Mapping }
 import ./remodel { ContestResult }
-import ./tally { Figure }
+import ./tally { Figure, Unit }
 
 // A row for each candidate in each unit.
 pub fn results_csv(county: Mapping, results: [ContestResult]) -> Text {
+  // After the header, each row has a candidate's exact votes in a complete unit, or else a blank.
+  claim before csv.Writer.write_row(_, row) {
+    not csv.Writer.write_row called or any race in results {
+      any unit in race.units {
+        any at in 0..race.contest.candidates.size {
+          is_result_row(row, county, race.contest, unit, at)
+        }
+      }
+    }
+  }
+
   var out = csv.Writer.for_programs(',', line_ending: :lf)
   out.write_row(["county", "contest", "unit", "status", "candidate", "votes"])
   for race in results {
@@ -15,14 +27,10 @@ pub fn results_csv(county: Mapping, results: [ContestResult]) -> Text {
       status = unit.status().name
       for at, candidate in race.contest.candidates {
         candidate_id = candidate.state_id else continue
-        out.write_row([
-          county.county_name,
-          contest_id,
-          name,
-          status,
-          candidate_id,
-          votes_cell(unit.figures[at]),
-        ])
+        votes = votes_cell(unit.figures[at])
+        row: [Text; 6] = [county.county_name, contest_id, name, status, candidate_id, votes]
+        prove is_result_row(row, county, race.contest, unit, at)
+        out.write_row(row)
       }
     }
   }
@@ -41,13 +49,21 @@ fn votes_cell(figure: Figure) -> Text {
 
 // A row for each unit.
 pub fn completeness_csv(county: Mapping, results: [ContestResult]) -> Text {
+  // After the header, each row says truly whether its unit is complete, and how many sources are
+  // in.
+  claim before csv.Writer.write_row(_, row) {
+    not csv.Writer.write_row called or any race in results {
+      any unit in race.units { is_completeness_row(row, county, race.contest, unit) }
+    }
+  }
+
   var out = csv.Writer.for_programs(',', line_ending: :lf)
   out.write_row(["county", "contest", "unit", "status", "sources", "reported", "waiting_for"])
   for race in results {
     contest_id = race.contest.state_id else continue
     for unit in race.units {
       awaited = unit.awaited_sources()
-      out.write_row([
+      row: [Text; 7] = [
         county.county_name,
         contest_id,
         county.unit_name(unit.cells()),
@@ -55,9 +71,45 @@ pub fn completeness_csv(county: Mapping, results: [ContestResult]) -> Text {
         "{unit.sources.size}",
         "{unit.sources.size - awaited.size}",
         county.source_names(awaited),
-      ])
+      ]
+      prove describes_unit(row, county, race.contest, unit)
+      prove is_completeness_row(row, county, race.contest, unit)
+      out.write_row(row)
     }
   }
 
   out.take_text()
+}
+
+// The terms that the claims use.
+
+// It's optional so that a proof needn't show that the calls return.
+fn name_of(unit: Unit, county: Mapping) -> Text? { county.unit_name(unit.cells()) }
+
+spec fn describes_unit(row: [Text], county: Mapping, contest: Contest, unit: Unit) -> Bool {
+  row is [county_name, contest_id, unit_name, status, ..]
+    and county_name == county.county_name
+    and contest.state_id is some(id)
+    and contest_id == id
+    and name_of(unit, county) == unit_name
+    and (status == "complete") == tally.have_all_reported(unit.sources)
+}
+
+spec fn is_result_row(row: [Text], county: Mapping, contest: Contest, unit: Unit, at: Int) -> Bool {
+  [_, _, _, status, candidate_id, votes] = row else return false
+  id = contest.candidates.get(at)?.state_id else return false
+  describes_unit(row, county, contest, unit)
+    and candidate_id == id
+    and if status == "complete" {
+      parsed_int(votes) == tally.county_votes(unit.sources, at)
+    } else {
+      votes.is_empty()
+    }
+}
+
+spec fn is_completeness_row(row: [Text], county: Mapping, contest: Contest, unit: Unit) -> Bool {
+  [_, _, _, _, sources, reported, _] = row else return false
+  describes_unit(row, county, contest, unit)
+    and parsed_int(sources) == unit.sources.size
+    and parsed_int(reported) == unit.sources.count(source => tally.have_all_reported([source]))
 }

@@ -62,6 +62,7 @@ pub fn Unit.status(self) -> Status {
 pub fn Unit.awaited_sources(self) -> List<Size> {
   claim result
     == @sources.filter(source => not have_all_reported([source])).map(source => source.id)
+  claim @sources.size - result.size == @sources.count(source => have_all_reported([source]))
   claim result.is_empty() == (@status() is :complete)
 
   @sources.filter_map(source => if source.has_reported() { none } else { source.id })
@@ -247,7 +248,7 @@ pub spec fn county_votes(sources: [SourceCounts], candidate: Int) -> Int {
   sources.sum(each => lines_of(each, candidate).sum(count => votes_in(count)))
 }
 
-spec fn have_all_reported(sources: [SourceCounts]) -> Bool {
+pub spec fn have_all_reported(sources: [SourceCounts]) -> Bool {
   every each in sources {
     every lines in each.counts {
       every count in lines { count is :reported(_) }
