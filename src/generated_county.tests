@@ -86,7 +86,7 @@ fn Contest.json(self, id: Int) -> Text {
   }
 
   """
-    \{"name": "K{id}", "aliases": ["Race {id}"], {state_id_field(@is_local(), "k{id}")}
+    \{"name": "K{id}", "aliases": ["Race {id}", "Seat {id}"], {state_id_field(@is_local(), "k{id}")}
       "candidates": [{candidates.join(",")}]}
     """
 }
@@ -149,7 +149,7 @@ pub fn County.totals(self, edit rng: random.Rng) -> List<Total> {
           for party in listed.parties() {
             is_reported = not is_silent and rng.below(30) != 0
             votes = if is_silent or rng.below(4) < zero_quarters { 0 } else { rng.below(1000) }
-            title = if rng.below(2) == 0 { "K{contest}" } else { "Race {contest}" }
+            title = ["K{contest}", "Race {contest}", "Seat {contest}"][rng.below(3)]
             key = "G{at},V{version},{title},N{candidate},{party}"
             row = export_row(key, votes, is_reported, edit rng)
             totals.push(Total { source, cells, contest, candidate, party, votes, is_reported, row })

@@ -35,5 +35,15 @@ expect_text stderr 'no such file or folder'
 expect_exit 3 "$PROGRAM" "$example/mapping.json" "$example/export.csv" new
 expect_text stderr 'already exists'
 
+# Nor is a link replaced, or a folder that has only someone else's hidden file.
+mkdir busy
+echo kept > busy/.note
+ln -s nowhere link
+for target in busy link; do
+  expect_exit 3 "$PROGRAM" "$example/mapping.json" "$example/export.csv" "$target"
+done
+test "$(ls -A busy)" = .note
+test "$(readlink link)" = nowhere
+
 expect_exit 0 "$PROGRAM" --help
 expect_text stdout usage
