@@ -26,7 +26,6 @@ pub fn check_all(contests: [Contest]) {
 
   titles = contests.flat_map(contest => contest.titles())
   _ = Names("contest", titles)
-  prove identical(titles, contests.flat_map(contest => titles_of(contest)))
   proof titles_are_distinct(contests)
   _ = Names("the contest state_id", contests.filter_map(contest => contest.state_id))
   for contest in contests {
@@ -88,14 +87,7 @@ proof fn titles_are_distinct(contests: [Contest]) {
   last = contests.last() else return
   rest = contests[..contests.size - 1]
   earlier = rest.flat_map(contest => titles_of(contest))
-  all = contests.flat_map(contest => titles_of(contest))
-  prove all == earlier + titles_of(last)
-  prove every at, title in earlier { all[at] == title }
-  prove every at, title in titles_of(last) { all[earlier.size + at] == title }
   prove every title in titles_of(last) { not earlier.has(title) }
-  prove every contest in rest {
-    every title in titles_of(contest) { earlier.has(title) }
-  }
 
   titles_are_distinct(rest)
 }

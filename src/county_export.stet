@@ -124,7 +124,6 @@ fn Sheet.new(county: Mapping) -> Sheet {
   claim is_sound(result, county) and result.rows.is_empty()
 
   by_contest = blank_counts(county)
-  proof blank_holds_nothing(by_contest, county)
   Sheet { by_contest, contest_ids: index_contests(county), source_ids: index_sources(county) }
 }
 

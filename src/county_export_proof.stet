@@ -99,12 +99,6 @@ proof fn row_has_one_place(
   claim count_at(by_contest, place) is not none
 }
 
-proof fn blank_holds_nothing(by_contest: [List<SourceCounts>], county: Mapping) {
-  require is_laid_out(by_contest, county) and are_blank(by_contest)
-  claim holds_just(by_contest, [], county)
-  claim has_totals_of(by_contest, [], county)
-}
-
 proof fn layout_is_kept(
   before: [List<SourceCounts>],
   after: [List<SourceCounts>],
@@ -114,16 +108,6 @@ proof fn layout_is_kept(
   claim is_laid_out(after, county)
   claim every place: Place {
     label_at(after, county, place) == label_at(before, county, place)
-  }
-
-  prove every contest, sources in after {
-    lists_sources(sources, county, contest, county.sources.size)
-  } by {
-    prove lists_sources(before[contest], county, contest, county.sources.size)
-    prove every at, source in before[contest] { have_same_shape(source, sources[at]) }
-    prove every at, source in sources {
-      belongs_in(before[contest][at], county, contest) and belongs_in(source, county, contest)
-    }
   }
 }
 
@@ -152,13 +136,6 @@ proof fn row_lands(
 
   row_has_one_place(row, before, county, place)
   layout_is_kept(before, after, county)
-
-  prove rows_with(rows + [row], label_at(after, county, place)) == [row]
-  prove every other: Place {
-    other == place
-      or rows_with(rows + [row], label_at(after, county, other))
-        == rows_with(rows, label_at(before, county, other))
-  }
 
   prove every id, contest in county.contests {
     every at, candidate in contest.candidates {

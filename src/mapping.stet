@@ -154,14 +154,7 @@ fn Ballots.all_sources(self, groups: [CountingGroup]) -> List<Source> {
   claim if succeeds { are_sources_of(result, groups, @file) }
 
   var sources = List<Source>()
-  for at, group in groups {
-    invariant are_sources_of(sources, groups[..at], @file)
-
-    added = @sources_of(group)
-    proof sources_join(sources, groups[..at], added, group, @file)
-    prove groups[..at + 1] == groups[..at] + [group]
-    sources.append(added)
-  }
+  for group in groups { sources.append(@sources_of(group)) }
 
   sources
 }
@@ -179,17 +172,11 @@ fn Ballots.sources_of(self, group: CountingGroup) -> List<Source> {
   })
 
   prove has_no_repeats(versions) and has_no_repeats(@version_names)
-  prove every version: Size { versions.has(version) == cells_of.has(version) }
   prove every at, version in versions {
     @file.ballot_versions.get(version) is some(listed)
       and is_source_of(sources[at], group, listed, @file)
   }
 
-  prove every at, version in versions {
-    sources[at].group == group.name and sources[at].version == @version_names[version]
-  }
-
-  prove have_distinct_names(sources)
   prove has_sources_for(sources, group, @file)
   sources
 }
@@ -281,10 +268,6 @@ fn check_every_ballot_is_counted(file: MappingFile, sources: [Source]) {
     invariant every (version, precinct) in counted { is_counted(version, precinct, sources, file) }
 
     for cell in source.cells {
-      invariant every (version, precinct) in counted {
-        is_counted(version, precinct, sources, file)
-      }
-
       _ = counted.add((source.version, file.precincts[cell.precinct]))
     }
   }

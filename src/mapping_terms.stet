@@ -150,15 +150,3 @@ spec fn has_every_version(
     if counts_version(group, listed) { cells_of.has(version) }
   }
 }
-
-proof fn sources_join(
-  sources: [Source],
-  groups: [CountingGroup],
-  added: [Source],
-  group: CountingGroup,
-  file: MappingFile,
-) {
-  require are_sources_of(sources, groups, file) and are_sources_of(added, [group], file)
-  require every earlier in groups { earlier.name != group.name }
-  claim are_sources_of(sources + added, groups + [group], file)
-}

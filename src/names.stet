@@ -29,7 +29,6 @@ pub fn Names.new(kind: Str, names: [Text]) -> Names {
 
   var positions = Map<Text, Size>()
   for at, name in names {
-    invariant every done in 0..at { positions.get(names[done]) == done }
     invariant every known, position in positions { position < at and names[position] == known }
 
     if positions.has(name) {

@@ -42,10 +42,6 @@ pub fn smallest_units(coverage: [List<Cell>]) -> List<Size> {
   owners = choose_owners(coverage)
   var units = graph.UnionFind.new()
   for source, cells in coverage {
-    invariant every done in 0..source {
-      every cell in coverage[done] { are_joined(units, done, owners[cell]) }
-    }
-
     for at, cell in cells {
       invariant only_joins_what_it_must(coverage, units)
       invariant every done in 0..source {

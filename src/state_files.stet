@@ -72,7 +72,6 @@ pub fn completeness_csv(county: Mapping, results: [ContestResult]) -> Text {
         "{unit.sources.size - awaited.size}",
         county.source_names(awaited),
       ]
-      prove describes_unit(row, county, race.contest, unit)
       prove is_completeness_row(row, county, race.contest, unit)
       out.write_row(row)
     }

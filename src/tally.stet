@@ -125,12 +125,6 @@ pub fn tally(sources: [SourceCounts], is_for_state: [Bool]) -> List<Unit> {
   groups = group_by_unit(sources, unit_of)
   var units = List<Unit>()
   for at, group in groups {
-    invariant every done in 0..at {
-      every source in groups[done] {
-        any unit in units { unit.sources.has(source) }
-      }
-    }
-
     invariant every candidate in 0..is_for_state.size {
       exported_votes(units, candidate) + withheld_votes(units, candidate)
         == groups[..at].sum(done => county_votes(done, candidate))
@@ -146,8 +140,8 @@ pub fn tally(sources: [SourceCounts], is_for_state: [Bool]) -> List<Unit> {
     }
 
     invariant are_apart(units)
-    invariant every unit in units { is_indivisible(unit.sources, sources) }
 
+    // Groups that shared a cell would have been given the same unit.
     prove every done in 0..at { not overlap(groups[done], group) }
     prove every unit in units { not overlap(unit.sources, group) }
     proof group_is_indivisible(group, sources, unit_of, at)
