@@ -89,6 +89,12 @@ test "a file that ends partway through a line is refused" {
   ) == ["the last line has no line ending, so its count may have been cut short"]
 }
 
+test "a row that isn't valid CSV refuses the export, and doesn't just end it" {
+  damaged = each("Mail,A,Governor,Write-in,,1", `Mail,A,Governor,"Write-in"x,,1,yes`)
+  problems = problems_in("{header}Mail,B,Governor,Write-in,,1,yes\n{damaged}\n")
+  expect problems.size == 1 and problems[0].contains("line 3")
+}
+
 test "a damaged export is read or refused, and never panics" (position: u16, byte: u8) {
   var damaged = copy sample_export.bytes
   damaged[Int(position) % damaged.size] = byte

@@ -37,7 +37,8 @@ spec fn are_rows_of(rows: [Row], text: Str) -> Bool {
   opaque
   csv.named_reader(text, ',') returns header
     and are_first_rows(rows, header)
-    and after_rows(header, rows.size + 1) is none
+    and after_rows(header, rows.size) is some(last)
+    and is_at_end(last) == true
 }
 
 spec fn are_first_rows(rows: [Row], header: csv.Reader) -> Bool {
@@ -55,6 +56,13 @@ fn advanced(reader: csv.Reader) -> csv.Reader? {
   var next = copy reader
   has_row = next.next() catch _ { return none }
   if has_row { next } else { none }
+}
+
+// A damaged row isn't the end. This is optional so that a proof needn't show that the call returns.
+fn is_at_end(reader: csv.Reader) -> Bool? {
+  var next = copy reader
+  has_row = next.next() catch _ { return false }
+  not has_row
 }
 
 // "The county's total" for a candidate.

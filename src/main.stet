@@ -65,10 +65,11 @@ fn invalid(file: cli.File, messages: [Text]) -> Failure {
 }
 
 fn run(options: Options) {
-  // A run saves at most once, only if both inputs were accepted, and before it prints its summary.
+  // A run saves just once, only if both inputs were accepted, and before it prints its summary.
   claim save_run.calls.size <= 1
   claim before save_run(_, _) { mapping.parse returned _ and remodel.into_units returned _ }
   claim before Console.print(_) { save_run returned _ }
+  claim if succeeds { file_trees.save_tree_with returned _ }
 
   mapping_text = read_text(options.mapping)
   county = mapping.parse(mapping_text) catch e { fail invalid(options.mapping, [e.message]) }

@@ -227,11 +227,11 @@ spec fn figure_of(unit: Unit, candidate: Int) -> Figure {
 }
 
 pub spec fn exported_votes(units: [Unit], candidate: Int) -> Int {
-  units.sum(unit => figure_of(unit, candidate).exported_votes())
+  units.sum(unit => if figure_of(unit, candidate) is :exported(votes) { votes } else { 0 })
 }
 
 pub spec fn withheld_votes(units: [Unit], candidate: Int) -> Int {
-  units.sum(unit => figure_of(unit, candidate).withheld_votes())
+  units.sum(unit => if figure_of(unit, candidate) is :withheld(votes) { votes } else { 0 })
 }
 
 spec fn votes_in(count: Count) -> Int {
