@@ -9,6 +9,8 @@ and one voting method. A *unit* is a set of cells that the state gets one figure
 - **Does the state want running totals?** We assume not. A unit's figures are all withheld until it
   is complete, since a partial sum treats the missing sources as zero. The cost is that one late
   mail group holds back the mail figures of every precinct in its unit.
+- **Should the report mark every total that's still partial?** It marks only a zero, as `0 so far`,
+  which rule 5 needs. Nothing else shows that a contest with no state id is still being counted.
 - **Must small counts be withheld for ballot secrecy?** SPEC.md gives no threshold, so none are.
 - **What is "the county's total"?** We take it to be the sum of the export's rows for a candidate.
   It isn't compared with a separately published total.
@@ -20,7 +22,7 @@ and one voting method. A *unit* is a set of cells that the state gets one figure
    lines, in every source that touches the unit.
 3. No detail is given up needlessly: cells are combined only where a source forces it.
 4. A unit is complete only when all its sources have reported, and then the state gets its figures.
-5. An unreported count never appears as zero.
+5. An unreported count never appears as zero, even in a total whose other counts are reported zeros.
 6. A run's files appear together or not at all, and never replace anything.
 
 ## Other rules
@@ -38,6 +40,4 @@ and one voting method. A *unit* is a set of cells that the state gets one figure
   if at least one of its candidates does.
 - A cell that no source covers, such as the polls of a mail-only precinct, is in no unit. The report
   lists it.
-- A total in the report is `0` only if every count in it is a reported zero. It's `0 so far` if some
-  are still out, and `unreported` if none has arrived. Any other total is the votes received so far.
 - The summary counts a unit once for each contest that the state takes.

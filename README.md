@@ -52,21 +52,47 @@ listed, and nothing is written.
 - **completeness.csv** says whether each unit is `complete`, `partial` or `unreported`, and which
   sources it's waiting for.
 - **report.txt** sets each candidate's county total beside the exported and withheld votes, and
-  lists the distinctions that were lost and the figures that were withheld.
+  lists the distinctions that were lost and the figures that were withheld. Its totals are the votes
+  received so far. One is `unreported` if none of its counts has arrived, and `0 so far` if those
+  that have are zero and others are still out.
 
 ## What's proved, and what's tested
-These are proved for any contest, from the counts that were read to the figures for its units:
-- Each candidate's exported and withheld votes add up exactly to the county's total.
-- Every source is in a unit, along with all that overlap it. A figure is the exact sum of a
-  candidate's party lines in the unit's sources.
-- A unit is complete if and only if every count of every source in it is reported. A figure that
-  the state takes is exported then, and only then.
-- A candidate with no count in a unit has no figure there, and a figure that isn't exported is
-  formatted as a blank.
-- The search for units joins two sources only if every choice of units that divides no source would.
+The rules are numbered as in [NOTES.md](NOTES.md). These are proved for every mapping and export
+that the program accepts:
+- **Sources.** There's exactly one for each ballot version that a group counts, with just the
+  precincts, methods and contests that the mapping gives it. Every version is counted in every
+  precinct that uses it.
+- **Rows.** Each row of the export lands once, on its own source, contest, candidate and party line,
+  with its votes and whether they're reported. A count that has no row is unreported.
+- **Rule 1.** Each candidate's exported and withheld votes add up exactly to the votes in that
+  candidate's rows.
+- **Rule 2.** Every source is in exactly one of a contest's units, along with all that overlap it.
+  A figure is the exact sum of a candidate's party lines in the unit's sources.
+- **Rule 3.** No unit could be split without dividing a source. None is empty, and no two overlap.
+- **Rule 4.** A unit is complete if and only if every count of every source in it is reported. A
+  figure is exported if and only if its unit is complete and its candidate has a state id.
+- **Rule 5, and the state's files.** Each row of results.csv has its candidate's exact votes if the
+  unit is complete, and otherwise a blank. A row of either file says `complete` just when its unit
+  is, and the `sources` and `reported` columns are right.
+- **The report.** If a candidate has any votes, the three numbers under "Votes received so far" are
+  right, and add up. The function that words a total gives `0` only for counts that are all reported
+  zeros.
+- **Saving.** The program writes files only through the library's call that saves a whole folder.
+  A run saves only once both inputs are accepted, and prints its summary after that.
 
-The rest is only tested: reading the mapping and the export, working out what each source covers,
-connecting the steps, naming the units, and writing the rows and the report. The whole state file is
-compared with a slow model on generated counties. Saving is tested with kills, power cuts, disk
-failures and two runs at once. A county of 5,000 precincts and 2.4 million rows takes about 3
-seconds and 330 MB.
+The proofs start from what Stet's JSON and CSV readers return, and stop at the rows that are given
+to its CSV writer and its table formatter. They don't rule out a panic. These are only tested:
+- That a valid mapping and export are accepted, the wording of each refusal, and the refusals that
+  the list above doesn't need, such as a shared state id or a missing line ending.
+- That the two CSV files have each of their rows once and in order, how a unit's name is spelled,
+  whether a row says `partial` or `unreported`, and the `waiting_for` column.
+- The summary line and the rest of the report, including the name beside each total and which
+  counts go into the other sections' totals.
+- That each text is saved under its own file name, and rule 6, which is tried with kills, power
+  cuts, disk failures and two runs at once.
+
+Both CSV files, the summary and every section of the report are compared with a slow model, on
+generated counties whose groups, contests, candidates and party lines vary.
+
+That the votes fit in 64 bits is checked at run time, and an export with more is refused. A county
+of 5,000 precincts and 2.4 million rows takes about 2 seconds and 340 MB.
