@@ -47,3 +47,14 @@ test "a method that no group counts is listed" {
   with_early = sample_mapping.replace(`["poll", "mail"]`, `["poll", "mail", "early"]`)
   expect report_on("", with_early).ends_with("covers\n  P1:early\n  P2:early\n  P3:early\n")
 }
+
+test "a cell that one contest lacks is listed, even if a shorter ballot covers it in another" {
+  // The mail group forgets P2, which also has overseas ballots with just the Governor on them.
+  abroad = `{ "name": "Abroad", "precincts": ["P2"], "contests": ["Governor"] },`
+  overseas = `{ "name": "Overseas", "methods": ["mail"], "precincts": ["P2"], "ballot_versions": ["Abroad"] },`
+  text = sample_mapping
+    .replace(`["P1", "P2", "P3"] }`, `["P1", "P3"] }`)
+    .replace(`"ballot_versions": [`, `"ballot_versions": [` + abroad)
+    .replace(`"counting_groups": [`, `"counting_groups": [` + overseas)
+  expect report_on("", text).cut_text("no source covers\n").1 == "  P2:mail\n    in: Assembly 7\n"
+}
