@@ -49,6 +49,12 @@ fn County.has_version(self, precinct: Int, version: Int) -> Bool {
   is_v1 == (version == 1)
 }
 
+pub fn County.is_voted_in(self, contest: Int, precinct: Int) -> Bool {
+  [0, 1, federal].any(
+    version => @has_version(precinct, version) and @is_on_ballot(contest, version)
+  )
+}
+
 // Every precinct has a polling place, so the mapping is always valid.
 fn County.groups(self) -> List<Group> {
   polls = List.filled_by(precinct_count, at => Group {

@@ -165,12 +165,25 @@ fn add_loss(edit lines: List<Text>, unit: ModelUnit, label: Str, sources: [Text]
   lines.append([unit.name, cause, "  in: K{unit.contest}"])
 }
 
-fn model_uncovered(totals: [Total]) -> List<Text> {
+// Wherever a state contest is on a precinct's ballots, each method is in a unit or is listed here.
+fn model_uncovered(county: County, totals: [Total], units: [ModelUnit]) -> List<Text> {
   var lines = List<Text>()
   for precinct in 0..precinct_count {
     for method in 0..method_count {
-      is_covered = totals.any(total => total.cells.has((precinct, method)))
-      if not is_covered { lines.push("P{precinct}:M{method}") }
+      cell = "P{precinct}:M{method}"
+      if not totals.any(total => total.cells.has((precinct, method))) {
+        lines.push(cell)
+        continue
+      }
+
+      var lacking = List<Text>()
+      for contest, listed in county.contests {
+        is_due = not listed.is_local() and county.is_voted_in(contest, precinct)
+        has_unit = units.any(unit => unit.contest == contest and unit.name.split('+').has(cell))
+        if is_due and not has_unit { lacking.push("K{contest}") }
+      }
+
+      if not lacking.is_empty() { lines.append([cell, "  in: {lacking.join("; ")}"]) }
     }
   }
 
@@ -196,7 +209,10 @@ fn model_report(county: County, totals: [Total], units: [ModelUnit]) -> Text {
     model_section("Lost: party lines that are added together", lines.combined_lines),
     model_section("Withheld: units that aren't complete", lines.incomplete),
     model_section("Withheld: candidates that have no state id", lines.local),
-    model_section("Left out: precincts and methods that no source covers", model_uncovered(totals)),
+    model_section(
+      "Left out: precincts and methods that no source covers",
+      model_uncovered(county, totals, units),
+    ),
   ].join("")
 }
 
