@@ -39,5 +39,6 @@ and one voting method. A *unit* is a set of cells that the state gets one figure
 - Contests can't share a state id, and nor can a contest's candidates. A contest has one if and only
   if at least one of its candidates does.
 - A cell that no source covers, such as the polls of a mail-only precinct, is in no unit. The report
-  lists it.
+  lists it. If sources cover it in just some of its precinct's contests, the report lists it with
+  the state's contests that lack it.
 - The summary counts a unit once for each contest that the state takes.

@@ -37,7 +37,10 @@ pub fn full_text(county: Mapping, results: [ContestResult]) -> Text {
     section("Lost: party lines that are added together", combined_lines(results)),
     section("Withheld: units that aren't complete", incomplete_units(county, results)),
     section("Withheld: candidates that have no state id", unmapped_candidates(results)),
-    section("Left out: precincts and methods that no source covers", uncovered_cells(county)),
+    section(
+      "Left out: precincts and methods that no source covers",
+      uncovered_cells(county, results),
+    ),
   ].join("\n")
 }
 
@@ -220,15 +223,37 @@ fn unmapped_candidates(results: [ContestResult]) -> Text {
 }
 
 // A mail-only precinct has such a cell, but so does one that the mapping forgot.
-fn uncovered_cells(county: Mapping) -> Text {
+fn uncovered_cells(county: Mapping, results: [ContestResult]) -> Text {
+  var contests_without = Map<Cell, List<Text>>()
+  for race in results {
+    if race.contest.state_id is none { continue }
+    for cell in cells_in_no_unit(county, race) {
+      contests_without.get_or_insert(cell, []).push(race.contest.name)
+    }
+  }
+
   covered = Set.of(county.sources.flat_map(source => source.cells))
   var text = ""
   for precinct in 0..county.precincts.size {
-    for method in 0..county.methods.size {
-      cell = Cell { precinct, method }
-      if not covered.has(cell) { text.add("{county.unit_name([cell])}\n") }
+    for cell in cells_of(county, precinct) {
+      if not covered.has(cell) {
+        text.add("{county.unit_name([cell])}\n")
+      } else if contests_without.get(cell) is some(contests) {
+        text.add("{county.unit_name([cell])}\n  in: {contests.join("; ")}\n")
+      }
     }
   }
 
   text
+}
+
+// The cells that a contest lacks, in the precincts that vote on it.
+fn cells_in_no_unit(county: Mapping, race: ContestResult) -> List<Cell> {
+  covered = Set.of(race.units.flat_map(unit => unit.cells()))
+  precincts = Set.of(covered.map(cell => cell.precinct)).keys()
+  precincts.flat_map(precinct => cells_of(county, precinct)).filter(cell => not covered.has(cell))
+}
+
+fn cells_of(county: Mapping, precinct: Size) -> List<Cell> {
+  List.filled_by(county.methods.size, method => Cell { precinct, method })
 }
