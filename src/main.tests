@@ -1,6 +1,7 @@
 // These tests run the real main on a simulated machine.
 import server/scenarios {
-  CommandResult, check_all_or_nothing, check_concurrent, read_file, run_command, write_file,
+  CommandResult, check_all_or_nothing, check_concurrent, read_file, run_command, start_command,
+  write_file,
 }
 
 const sample_mapping: Str = embed "../example/mapping.json"
@@ -76,6 +77,16 @@ test "neither an earlier run nor an input is replaced" with scenarios {
 
     expect read_file("out/results.csv") == expected_results
     expect read_file("export") == sample_export
+  })
+}
+
+test "a run that saved its files succeeds, even if nobody reads its summary" with scenarios {
+  with_tool(() => {
+    tool = start_command("map export out")
+    tool.close_output()
+    expect tool.wait_for_exit(1m) == 0
+    expect tool.stderr().starts_with("county-results: the files were saved, but")
+    expect read_file("out/results.csv") == expected_results
   })
 }
 

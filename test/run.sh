@@ -45,5 +45,11 @@ done
 test "$(ls -A busy)" = .note
 test "$(readlink link)" = nowhere
 
+# The summary can't be printed, but the files are saved.
+without_stdout() { "$@" >&-; }
+expect_exit 0 without_stdout "$PROGRAM" "$example/mapping.json" "$example/export.csv" unprinted
+expect_text stderr 'the files were saved'
+diff "$example/expected" unprinted
+
 expect_exit 0 "$PROGRAM" --help
 expect_text stdout usage
