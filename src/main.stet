@@ -57,6 +57,13 @@ fn save_run(out: cli.File, files: [(Str, Text)]) {
   }
 }
 
+// The summary is in the saved report too, so losing it doesn't fail the run.
+fn print_summary(summary: Str) {
+  io.write_stdout("{summary}\n") catch e {
+    io.print_error("county-results: the files were saved, but the summary was lost: {e.unquoted()}")
+  }
+}
+
 fn invalid(file: cli.File, messages: [Text]) -> Failure {
   Failure {
     exit_code: invalid_input,
@@ -68,7 +75,7 @@ fn run(options: Options) {
   // A run saves just once, only if both inputs were accepted, and before it prints its summary.
   claim save_run.calls.size <= 1
   claim before save_run(_, _) { mapping.parse returned _ and remodel.into_units returned _ }
-  claim before Console.print(_) { save_run returned _ }
+  claim before io.write_stdout(_) { save_run returned _ }
   claim if succeeds { file_trees.save_tree_with returned _ }
 
   mapping_text = read_text(options.mapping)
@@ -80,7 +87,7 @@ fn run(options: Options) {
     ("completeness.csv", state_files.completeness_csv(county, results)),
     ("report.txt", report.full_text(county, results)),
   ])
-  Console.print(report.summary(county, results))
+  print_summary(report.summary(county, results))
 }
 
 fn main() -> u8 {
