@@ -9,15 +9,32 @@ fn json_list(count: Size, item: fn(Int) -> Text) -> Text {
   "[" + List.filled_by(count, at => item(at)).join(",") + "]"
 }
 
-// There are `size` precincts, and as many vote centers, each of which serves them all.
-fn mapping_json(size: Size, contest_count: Size) -> Text {
+type Layout = polling_places | chain | nested | two_districts | vote_centers
+
+fn Layout.serves(self, group: Int, precinct: Int) -> Bool {
+  match self {
+    :polling_places => precinct == group
+    :chain => group <= precinct <= group + 1
+    :nested => precinct <= group
+    :two_districts => precinct % 2 == group % 2
+    :vote_centers => true
+  }
+}
+
+// There are `size` precincts, and as many groups.
+fn mapping_json(layout: Layout, size: Size, contest_count: Size) -> Text {
   precincts = json_list(size, at => "\"P{at}\"")
   contests = json_list(contest_count, at => """
     \{"name": "K{at}", "state_id": "k{at}", "candidates": [\{"name": "N", "state_id": "n"}]}
     """)
-  groups = json_list(size, at => """
-    \{"name": "G{at}", "methods": ["M"], "precincts": {precincts}}
-    """)
+  groups = json_list(size, group => {
+    served = List.filled_by(size, at => at).filter(precinct => layout.serves(group, precinct))
+    names = json_list(served.size, at => "\"P{served[at]}\"")
+    """
+      \{"name": "G{group}", "methods": ["M"], "precincts": {names}}
+      """
+  })
+
   """
     \{"county": "C", "precincts": {precincts}, "methods": ["M"], "contests": {contests},
       "ballot_versions": [\{"name": "V", "precincts": {precincts},
@@ -43,10 +60,11 @@ fn bytes_to_remodel(mapping_text: Str) -> Int {
   })
 }
 
-fn bytes_per_contest(size: Size) -> Int {
-  bytes_to_remodel(mapping_json(size, 2)) - bytes_to_remodel(mapping_json(size, 1))
+fn bytes_per_contest(layout: Layout, size: Size) -> Int {
+  bytes_to_remodel(mapping_json(layout, size, 2)) - bytes_to_remodel(mapping_json(layout, size, 1))
 }
 
 test "a contest with 8 times the rows takes about 8 times the memory" {
-  expect bytes_per_contest(256) < 12 * bytes_per_contest(32)
+  layout = each(Layout.all)
+  expect bytes_per_contest(layout, 256) < 12 * bytes_per_contest(layout, 32)
 }
