@@ -5,7 +5,7 @@ import json { Json }
 import scan
 import ./contests { Contest }
 import ./names { InvalidMapping, Name, NameList, Names, has_no_repeats }
-import ./partition { Cell }
+import ./partition { Cell, SharedCells }
 
 // Units are named like P1:mail+P2:mail, which has to split back into its cells.
 type CellName = Name where not it.has('+') and not it.has(':'), "can't have a + or a :"
@@ -32,7 +32,7 @@ data CountingGroup {
 MappingFile is Json
 
 // One counting group's ballots of one version: the finest division that the export has.
-pub data Source { group: Name, version: Name, cells: List<Cell>, contests: List<Size> }
+pub data Source { group: Name, version: Name, cells: SharedCells, contests: List<Size> }
 
 pub fn Source.name(self) -> Text { "{@group} ({@version})" }
 
@@ -167,7 +167,7 @@ fn Ballots.sources_of(self, group: CountingGroup) -> List<Source> {
   sources = versions.map(version => Source {
     group: group.name,
     version: @version_names[version],
-    cells: cells_of[version].sorted(),
+    cells: Frozen.of(cells_of[version].sorted()),
     contests: @contests_on[version],
   })
 

@@ -9,8 +9,11 @@ pub data Cell { precinct: Size, method: Size }
 
 pub Cell is Ordered
 
+// A source may cover the whole county, so all its contests share one list of its cells.
+pub type SharedCells = Frozen<List<Cell>>
+
 // Whether `unit_of`, which names a unit for each source, puts no cell in two units.
-pub spec fn keeps_cells_whole(coverage: [List<Cell>], unit_of: [Int]) -> Bool {
+pub spec fn keeps_cells_whole(coverage: [SharedCells], unit_of: [Int]) -> Bool {
   unit_of.size == coverage.size and every a in 0..coverage.size {
     every b in 0..coverage.size {
       every cell in coverage[a] {
@@ -21,7 +24,7 @@ pub spec fn keeps_cells_whole(coverage: [List<Cell>], unit_of: [Int]) -> Bool {
 }
 
 // Whether sources that share a unit in `unit_of` do so in every other valid choice of units.
-pub spec fn is_finest(coverage: [List<Cell>], unit_of: [Int]) -> Bool {
+pub spec fn is_finest(coverage: [SharedCells], unit_of: [Int]) -> Bool {
   unit_of.size == coverage.size and every other: [Int] {
     if keeps_cells_whole(coverage, other) {
       every a in 0..coverage.size {
@@ -35,7 +38,7 @@ pub spec fn is_finest(coverage: [List<Cell>], unit_of: [Int]) -> Bool {
 
 // Given the cells that each source covers, returns each source's unit. A unit is named by the
 // position of its first source.
-pub fn smallest_units(coverage: [List<Cell>]) -> List<Size> {
+pub fn smallest_units(coverage: [SharedCells]) -> List<Size> {
   claim keeps_cells_whole(coverage, result)
   claim is_finest(coverage, result)
 
@@ -58,7 +61,7 @@ pub fn smallest_units(coverage: [List<Cell>]) -> List<Size> {
 }
 
 // For each cell, one of the sources that cover it. All the others are joined to that one.
-fn choose_owners(coverage: [List<Cell>]) -> Map<Cell, Size> {
+fn choose_owners(coverage: [SharedCells]) -> Map<Cell, Size> {
   claim every cells in coverage {
     every cell in cells { result.has(cell) }
   }
@@ -77,7 +80,7 @@ spec fn are_joined(units: graph.UnionFind, a: Int, b: Int) -> Bool {
   units.smallest_in_set(a) == units.smallest_in_set(b)
 }
 
-spec fn only_joins_what_it_must(coverage: [List<Cell>], units: graph.UnionFind) -> Bool {
+spec fn only_joins_what_it_must(coverage: [SharedCells], units: graph.UnionFind) -> Bool {
   every other: [Int] {
     if keeps_cells_whole(coverage, other) {
       every source in 0..coverage.size {

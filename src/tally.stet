@@ -1,5 +1,5 @@
 // Adds up one contest's counts into units, and decides which figures the state gets.
-import ./partition { Cell }
+import ./partition { Cell, SharedCells }
 
 pub type Votes = Int where it >= 0
 
@@ -19,7 +19,7 @@ pub fn Count.votes(self) -> Votes {
 // One source's counts in one contest.
 pub data SourceCounts {
   id: Size,  // its position in the mapping's list of sources
-  cells: List<Cell>,
+  cells: SharedCells,
   counts: List<List<Count>>,  // by candidate, and then by party line
 }
 
@@ -76,9 +76,16 @@ pub fn Unit.cells(self) -> List<Cell> {
 
   claim every at in 1..result.size { result[at - 1] < result[at] }
 
-  var cells = @sources.flat_map(each => each.cells).sorted()
-  cells.dedup()
-  cells
+  var cells = Set<Cell>()
+  for at, source in @sources {
+    invariant every cell: Cell {
+      cells.has(cell) == any done in @sources[..at] { done.cells.has(cell) }
+    }
+
+    cells.extend(source.cells)
+  }
+
+  cells.keys().sorted()
 }
 
 // Rules 1 to 5 of NOTES.md, for one contest's units. `is_for_state` says, for each candidate,

@@ -1,7 +1,7 @@
 // A source for these precincts, in a contest where Ada has two party lines and Bo has one.
 fn source(precincts: [Size], ada: [Count; 2], bo: Count) -> SourceCounts {
   cells = precincts.map(precinct => Cell { precinct, method: 0 })
-  SourceCounts { id: 0, cells, counts: [[ada[0], ada[1]], [bo]] }
+  SourceCounts { id: 0, cells: Frozen.of(cells), counts: [[ada[0], ada[1]], [bo]] }
 }
 
 fn reported(precincts: [Size], ada: [Votes; 2], bo: Votes) -> SourceCounts {
