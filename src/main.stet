@@ -24,6 +24,11 @@ claim never uses files except [
   file_trees.TreeWriter.add_file,
 ]
 
+// An earlier run is never replaced, and a saved one is synced.
+claim before file_trees.save_tree_with(_, options, _) {
+  not options.replace_target and options.durable
+}
+
 const invalid_input: u8 = 1
 const read_failed: u8 = 2
 const write_failed: u8 = 3
@@ -91,6 +96,9 @@ fn run(options: Options) {
 }
 
 fn main() -> u8 {
+  // A script can tell from the exit code whether it has files to submit.
+  claim not run called or (result == 0) == (file_trees.save_tree_with returned _)
+
   options = cli.read<Options>("county-results") catch e { return cli.report(e) }
   run(options) catch failure {
     for message in failure.messages {
