@@ -1,6 +1,6 @@
 // The two CSV files for the state. Both leave out whatever has no state id.
 import csv
-import ./contests { Contest }
+import ./contests { Candidate, Contest }
 import ./mapping { Mapping }
 import ./remodel { ContestResult }
 import ./tally { Figure, Unit }
@@ -18,14 +18,36 @@ pub fn results_csv(county: Mapping, results: [ContestResult]) -> Text {
     }
   }
 
+  // No row is left out or added.
+  claim every race in results { has_result_rows(county, race.contest, race.units) }
+  claim if succeeds {
+    rows_written() == results.sum(race => result_row_count(race))
+  }
+
   var out = csv.Writer.for_programs(',', line_ending: :lf)
   out.write_row(["county", "contest", "unit", "status", "candidate", "votes"])
-  for race in results {
+  for races_done, race in results {
+    invariant rows_written() == results[..races_done].sum(done => result_row_count(done))
+    invariant every done in results[..races_done] {
+      has_result_rows(county, done.contest, done.units)
+    }
+
     contest_id = race.contest.state_id else continue
-    for unit in race.units {
+    for units_done, unit in race.units {
+      invariant has_result_rows(county, race.contest, race.units[..units_done])
+      invariant rows_written()
+        == results[..races_done].sum(done => result_row_count(done))
+          + units_done * state_id_count(race.contest.candidates)
+
       name = county.unit_name(unit.cells())
       status = unit.status().name
       for at, candidate in race.contest.candidates {
+        invariant has_first_rows(county, race.contest, unit, at)
+        invariant rows_written()
+          == results[..races_done].sum(done => result_row_count(done))
+            + units_done * state_id_count(race.contest.candidates)
+            + state_id_count(race.contest.candidates[..at])
+
         candidate_id = candidate.state_id else continue
         votes = votes_cell(unit.figures[at])
         row: [Text; 6] = [county.county_name, contest_id, name, status, candidate_id, votes]
@@ -57,11 +79,30 @@ pub fn completeness_csv(county: Mapping, results: [ContestResult]) -> Text {
     }
   }
 
+  // No row is left out or added.
+  claim every race in results {
+    every unit in race.units {
+      if race.contest.state_id is not none {
+        any csv.Writer.write_row(_, row) returned _ {
+          is_completeness_row(row, county, race.contest, unit)
+        }
+      }
+    }
+  }
+
+  claim if succeeds {
+    rows_written() == results.sum(race => state_unit_count(race))
+  }
+
   var out = csv.Writer.for_programs(',', line_ending: :lf)
   out.write_row(["county", "contest", "unit", "status", "sources", "reported", "waiting_for"])
-  for race in results {
+  for races_done, race in results {
+    invariant rows_written() == results[..races_done].sum(done => state_unit_count(done))
+
     contest_id = race.contest.state_id else continue
-    for unit in race.units {
+    for at, unit in race.units {
+      invariant rows_written() == results[..races_done].sum(done => state_unit_count(done)) + at
+
       awaited = unit.awaited_sources()
       row: [Text; 7] = [
         county.county_name,
@@ -81,6 +122,36 @@ pub fn completeness_csv(county: Mapping, results: [ContestResult]) -> Text {
 }
 
 // The terms that the claims use.
+
+spec fn has_result_rows(county: Mapping, contest: Contest, units: [Unit]) -> Bool {
+  contest.state_id is none or every unit in units {
+    has_first_rows(county, contest, unit, contest.candidates.size)
+  }
+}
+
+// Whether the unit has a row for each candidate with a state id, among the first `count`.
+spec fn has_first_rows(county: Mapping, contest: Contest, unit: Unit, count: Int) -> Bool {
+  every at, candidate in contest.candidates {
+    if at < count and candidate.state_id is not none {
+      any csv.Writer.write_row(_, row) returned _ { is_result_row(row, county, contest, unit, at) }
+    }
+  }
+}
+
+// This doesn't count the header.
+spec fn rows_written() -> Int { csv.Writer.write_row.calls.size - 1 }
+
+spec fn state_unit_count(race: ContestResult) -> Int {
+  if race.contest.state_id is none { 0 } else { race.units.size }
+}
+
+spec fn state_id_count(candidates: [Candidate]) -> Int {
+  candidates.count(candidate => candidate.state_id is not none)
+}
+
+spec fn result_row_count(race: ContestResult) -> Int {
+  state_unit_count(race) * state_id_count(race.contest.candidates)
+}
 
 // It's optional so that a proof needn't show that the calls return.
 fn name_of(unit: Unit, county: Mapping) -> Text? { county.unit_name(unit.cells()) }
