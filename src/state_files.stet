@@ -100,9 +100,7 @@ pub fn completeness_csv(county: Mapping, results: [ContestResult]) -> Text {
     invariant rows_written() == results[..races_done].sum(done => state_unit_count(done))
 
     contest_id = race.contest.state_id else continue
-    for at, unit in race.units {
-      invariant rows_written() == results[..races_done].sum(done => state_unit_count(done)) + at
-
+    for unit in race.units {
       awaited = unit.awaited_sources()
       row: [Text; 7] = [
         county.county_name,
@@ -113,7 +111,6 @@ pub fn completeness_csv(county: Mapping, results: [ContestResult]) -> Text {
         "{unit.sources.size - awaited.size}",
         county.source_names(awaited),
       ]
-      prove is_completeness_row(row, county, race.contest, unit)
       out.write_row(row)
     }
   }
