@@ -10,7 +10,15 @@ and one voting method. A *unit* is a set of cells that the state gets one figure
   is complete, since a partial sum treats the missing sources as zero. The cost is that one late
   mail group holds back the mail figures of every precinct in its unit.
 - **Should the report mark every total that's still partial?** It marks only a zero, as `0 so far`,
-  which rule 5 needs. Nothing else shows that a contest with no state id is still being counted.
+  which rule 5 needs. Nothing else shows that a contest with no state id is still being counted, so
+  the summary can say `8 of 8 units complete` above a levy's total that lacks a drop box. The
+  alternative is to list such a contest's awaited sources too.
+- **Should the `reported` column be required?** It's optional, and without it every 0 is believed.
+  If a tabulator prints 0 for groups that it hasn't counted, the state then gets complete units of
+  zeros, against rule 5. Requiring it would refuse the exports of tabulators that have no such column.
+- **Should an existing empty folder be refused?** It's accepted, and a new folder takes its place,
+  without its group or access list. So one that was set up for an uploader may become unreadable to
+  them. The alternative is to accept only a name that's free.
 - **Must small counts be withheld for ballot secrecy?** SPEC.md gives no threshold, so none are.
 - **What is "the county's total"?** We take it to be the sum of the export's rows for a candidate.
   It isn't compared with a separately published total.
@@ -23,7 +31,7 @@ and one voting method. A *unit* is a set of cells that the state gets one figure
 3. No detail is given up needlessly: cells are combined only where a source forces it.
 4. A unit is complete only when all its sources have reported, and then the state gets its figures.
 5. An unreported count never appears as zero, even in a total whose other counts are reported zeros.
-6. A run's files appear together or not at all, and never replace anything.
+6. A run's files appear together or not at all, and replace nothing but an empty folder.
 
 ## Other rules
 - A source has reported in a contest only when every line of every candidate has, including those

@@ -9,11 +9,13 @@ estimated or shared out.
 
 That prints `Alder: 5 of 8 units complete, 1,965 votes exported, 449 withheld`, and writes the three
 files that you can see in [example/expected](example/expected). Each run reads a whole export, and
-needs a new or empty folder, so earlier submissions stay on record.
+needs a new or empty folder, so earlier submissions stay on record. An empty one is replaced, so it
+can't be `.`, and it loses its group and access list. To share the files, name a new folder inside
+a shared one.
 
-The exit code is 0 if the files were written, even with incomplete units. It's 1 for a mistake in
-the mapping or the export, 2 for a wrong command line or an unreadable file, and 3 if the folder
-couldn't be saved.
+The exit code is 0 if the files were saved, even with incomplete units or a summary that couldn't be
+printed. It's 1 for a mistake in the mapping or the export, 2 for a wrong command line or a file that
+can't be read as UTF-8, and 3 if the folder couldn't be saved.
 
 ## How units are found
 A *source* is one counting group's ballots of one ballot version. It covers the group's methods, in
@@ -73,21 +75,24 @@ that the program accepts:
   figure is exported if and only if its unit is complete and its candidate has a state id.
 - **Rule 5, and the state's files.** Each row of results.csv has its candidate's exact votes if the
   unit is complete, and otherwise a blank. A row of either file says `complete` just when its unit
-  is, and the `sources` and `reported` columns are right.
-- **The report.** If a candidate has any votes, the three numbers under "Votes received so far" are
-  right, and add up. The function that words a total gives `0` only for counts that are all reported
-  zeros.
-- **Saving.** The program writes files only through the library's call that saves a whole folder.
-  A run saves only once both inputs are accepted, and prints its summary after that.
+  is, and the `sources` and `reported` columns are right. In the state's contests, every unit has a
+  row in completeness.csv, and one in results.csv for each candidate with a state id. Neither file
+  has more rows than that.
+- **The report.** If a candidate has any votes, the function that works out the three numbers for
+  "Votes received so far" gets them right, and they add up. The function that words a total gives
+  `0` only for counts that are all reported zeros.
+- **Saving.** The program writes files only through the library's call that saves a whole folder,
+  and never lets that call replace a folder with anything in it. A run saves only once both inputs
+  are accepted, and prints its summary after that. It returns 0 just when the save succeeded.
 
 The proofs start from what Stet's JSON and CSV readers return, and stop at the rows that are given
-to its CSV writer and its table formatter. They don't rule out a panic. These are only tested:
+to its CSV writer. They don't rule out a panic. These are only tested:
 - That a valid mapping and export are accepted, the wording of each refusal, and the refusals that
   the list above doesn't need, such as a shared state id or a missing line ending.
-- That the two CSV files have each of their rows once and in order, how a unit's name is spelled,
-  whether a row says `partial` or `unreported`, and the `waiting_for` column.
-- The summary line and the rest of the report, including the name beside each total and which
-  counts go into the other sections' totals.
+- The two CSV files' headers and the order of their rows, that a unit's name gives its own precincts
+  and methods, whether a row says `partial` or `unreported`, and the `waiting_for` column.
+- The summary line and the rest of the report, including the row and column that each number is put
+  in, which counts go into the other sections' totals, and which cells are listed as left out.
 - That each text is saved under its own file name, and rule 6, which is tried with kills, power
   cuts, disk failures and two runs at once.
 
@@ -95,4 +100,5 @@ Both CSV files, the summary and every section of the report are compared with a 
 generated counties whose groups, contests, candidates and party lines vary.
 
 That the votes fit in 64 bits is checked at run time, and an export with more is refused. A county
-of 5,000 precincts and 2.4 million rows takes about 2 seconds and 340 MB.
+of 5,000 precincts and 2.4 million rows takes about 2 seconds and 300 MB. One with 700 vote
+centers that each serve 1,200 precincts, and 60 contests, takes about 2 seconds and 60 MB.
