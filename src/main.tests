@@ -24,6 +24,11 @@ fn refused(exit_code: Int, message: Str) -> CommandResult {
   CommandResult { exit_code, stderr: "county-results: {message}\n" }
 }
 
+fn zeros_warning(sources: Str) -> Text {
+  "county-results: the zeros of {sources} with no votes were treated as blank. "
+    + "A `reported` column can confirm real zeros\n"
+}
+
 test "the example" with scenarios {
   with_tool(() => {
     expect run_command("map export out") == CommandResult {
@@ -33,6 +38,20 @@ test "the example" with scenarios {
     expect read_file("out/results.csv") == expected_results
     expect read_file("out/completeness.csv") == expected_completeness
     expect read_file("out/report.txt") == expected_report
+  })
+}
+
+test "without a reported column, an uncounted source doesn't go out as zeros" with scenarios {
+  with_tool(() => {
+    write_file("export", sample_export.lines().map(line => "{line.cut_last(',').0}\n").join(""))
+    result = run_command("map export out")
+    expect read_file("out/results.csv") == expected_results
+    expect read_file("out/completeness.csv") == expected_completeness
+    expect read_file("out/report.txt") == expected_report
+    expect result == CommandResult {
+      stdout: "Alder: 5 of 8 units complete, 1,965 votes exported, 449 withheld\n",
+      stderr: zeros_warning("1 source"),
+    }
   })
 }
 
@@ -96,4 +115,118 @@ test "whatever fails, a run's files appear together or not at all" with scenario
 
 test "two runs into one folder don't mix their files" with scenarios {
   with_tool(() => check_concurrent("map export out", "map empty out"))
+}
+
+// A second county, in which one group has two sources and the levy is on just one of their ballots.
+const elm_mapping = `
+  {"county": "Elm", "precincts": ["P1", "P2"], "methods": ["poll", "mail"],
+    "contests": [
+      {"name": "Governor", "state_id": "GOV", "candidates": [
+        {"name": "Reyes", "state_id": "reyes", "parties": ["DEM", "WFP"]},
+        {"name": "Stone", "state_id": "stone", "parties": ["REP"]},
+        {"name": "Write-in"}]},
+      {"name": "Judge", "state_id": "JDG", "candidates": [{"name": "Kim", "state_id": "kim"}]},
+      {"name": "Levy", "candidates": [{"name": "Yes"}, {"name": "No"}]}],
+    "ballot_versions": [
+      {"name": "A", "precincts": ["P1"], "contests": ["Governor", "Judge"]},
+      {"name": "B", "precincts": ["P2"], "contests": ["Governor", "Levy"]}],
+    "counting_groups": [
+      {"name": "Hall", "methods": ["poll"], "precincts": ["P1"]},
+      {"name": "School", "methods": ["poll"], "precincts": ["P2"]},
+      {"name": "Mail", "methods": ["mail"], "precincts": ["P1", "P2"]}]}
+  `
+
+const elm_sources: List<Text> = ["Hall,A", "School,B", "Mail,A", "Mail,B"]
+
+// Each source's votes are in the order of its ballot. If they stop early, the rest have no row.
+fn elm_export(votes_by_source: [Str; 4], has_reported_column: Bool = false) -> Text {
+  governor: List<Text> = [
+    "Governor,Reyes,DEM", "Governor,Reyes,WFP", "Governor,Stone,REP", "Governor,Write-in,",
+  ]
+  (heading, mark) = if has_reported_column { (",reported", ",yes") } else { ("", "") }
+  var text = "counting_group,ballot_version,contest,candidate,party,votes{heading}\n"
+  for id, source in elm_sources {
+    others: List<Text> = if source.ends_with("A") {
+      ["Judge,Kim,"]
+    } else {
+      ["Levy,Yes,", "Levy,No,"]
+    }
+
+    lines = governor + others
+    for at, votes in votes_by_source[id].split(',').list() {
+      text.add("{source},{lines[at]},{votes}{mark}\n")
+    }
+  }
+
+  text
+}
+
+fn expect_elm(export: Str, summary: Str, stderr: Str = "") {
+  scenarios.run(main, autostart: false, files: [("map", elm_mapping), ("export", export)], () => {
+    expect run_command("map export out") == CommandResult { stdout: "Elm: {summary}\n", stderr }
+  })
+}
+
+test "a source with nothing but zeros hasn't reported" with scenarios {
+  expect_elm(
+    elm_export(["10,2,8,1,15", "0,0,0,0,0,0", "5,1,4,0,7", "6,0,3,0,4,2"]),
+    "5 of 6 units complete, 61 votes exported, 7 withheld",
+    zeros_warning("1 source"),
+  )
+}
+
+test "votes on one ballot version don't confirm the group's zeros on another" with scenarios {
+  expect_elm(
+    elm_export(["10,2,8,1,15", "20,0,30,0,25,5", "0,0,0,0,0", "6,0,3,0,4,2"]),
+    "4 of 6 units complete, 94 votes exported, 37 withheld",
+    zeros_warning("1 source"),
+  )
+}
+
+test "a vote in one contest confirms the source's zeros in another" with scenarios {
+  expect_elm(
+    elm_export(["0,0,0,0,15", "20,0,30,0,25,5", "5,1,4,0,7", "6,0,3,0,4,2"]),
+    "6 of 6 units complete, 91 votes exported, 36 withheld",
+  )
+}
+
+test "a vote that the state doesn't take confirms its source's zeros" with scenarios {
+  expect_elm(
+    elm_export(["10,2,8,1,15", "0,0,0,0,0,1", "0,0,0,1,0", "6,0,3,0,4,2"]),
+    "6 of 6 units complete, 44 votes exported, 9 withheld",
+  )
+}
+
+test "the reported column confirms a source with no votes" with scenarios {
+  expect_elm(
+    elm_export(
+      ["10,2,8,1,15", "0,0,0,0,0,0", "5,1,4,0,7", "6,0,3,0,4,2"],
+      has_reported_column: true,
+    ),
+    "6 of 6 units complete, 61 votes exported, 7 withheld",
+  )
+}
+
+test "a blank doesn't confirm its source's zeros" with scenarios {
+  expect_elm(
+    elm_export(["0,0,0,0,", "20,0,30,0,25,5", "5,1,4,0,7", "6,0,3,0,4,2"]),
+    "4 of 6 units complete, 76 votes exported, 36 withheld",
+    zeros_warning("1 source"),
+  )
+}
+
+test "an export of nothing but zeros completes no unit, and warns just once" with scenarios {
+  expect_elm(
+    elm_export(["0,0,0,0,0", "0,0,0,0,0,0", "0,0,0,0,0", "0,0,0,0,0,0"]),
+    "0 of 6 units complete, 0 votes exported, 0 withheld",
+    zeros_warning("4 sources"),
+  )
+}
+
+test "the warning counts only the sources that had a zero, however it's written" with scenarios {
+  expect_elm(
+    elm_export([",,,,", "", "00", "6,0,3,0,4,2"]),
+    "1 of 6 units complete, 9 votes exported, 6 withheld",
+    zeros_warning("1 source"),
+  )
 }
