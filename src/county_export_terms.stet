@@ -65,6 +65,19 @@ fn is_at_end(reader: csv.Reader) -> Bool? {
   not has_row
 }
 
+pub spec fn has_reported_column(text: Str) -> Bool {
+  csv.named_reader(text, ',') returns header and header.names.has("reported")
+}
+
+// Whether any of the source's rows, in any contest, has a vote.
+pub spec fn shows_a_vote(rows: [Row], source: Source) -> Bool {
+  any row in rows { is_from(row, source) and value_of_digits(row.votes, 10) > 0 }
+}
+
+spec fn is_from(row: Row, source: Source) -> Bool {
+  row.group == source.group and row.version == source.version
+}
+
 // "The county's total" for a candidate.
 pub spec fn total_of(rows: [Row], contest: Contest, candidate: Candidate) -> Int {
   rows.sum(row => if is_for(row, contest, candidate) { value_of_digits(row.votes, 10) } else { 0 })
@@ -137,8 +150,7 @@ spec fn count_at(by_contest: [List<SourceCounts>], place: Place) -> Count? {
 
 spec fn has_label(row: Row, label: Label?) -> Bool {
   known = label else return false
-  row.group == known.source.group
-    and row.version == known.source.version
+  is_from(row, known.source)
     and is_for(row, known.contest, known.candidate)
     and row.party == known.party
 }

@@ -174,8 +174,14 @@ fn export_row(key: Str, votes: Int, is_reported: Bool, edit rng: random.Rng) -> 
   ["{key},0,no\n", "{key},,no\n", "{key},,yes\n", ""][rng.below(4)]
 }
 
+pub fn Total.has_number(self) -> Bool { @row.split(',').get(5) is some(votes) and votes != "" }
+
 pub fn export_of(totals: [Total], edit rng: random.Rng) -> Text {
   var rows = totals.map(total => total.row)
   rng.shuffle(edit rows)
   "counting_group,ballot_version,contest,candidate,party,votes,reported\n" + rows.join("")
+}
+
+pub fn without_last_column(export: Str) -> Text {
+  export.lines().map(line => "{line.cut_last(',').0}\n").join("")
 }

@@ -3,6 +3,7 @@ import server/scenarios {
   CommandResult, check_all_or_nothing, check_concurrent, read_file, run_command, start_command,
   write_file,
 }
+import ./generated_county { without_last_column }
 
 const sample_mapping: Str = embed "../example/mapping.json"
 const sample_export: Str = embed "../example/export.csv"
@@ -43,7 +44,7 @@ test "the example" with scenarios {
 
 test "without a reported column, an uncounted source doesn't go out as zeros" with scenarios {
   with_tool(() => {
-    write_file("export", sample_export.lines().map(line => "{line.cut_last(',').0}\n").join(""))
+    write_file("export", without_last_column(sample_export))
     result = run_command("map export out")
     expect read_file("out/results.csv") == expected_results
     expect read_file("out/completeness.csv") == expected_completeness

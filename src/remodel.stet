@@ -36,6 +36,18 @@ pub fn into_units(export: Str, county: Mapping) -> List<ContestResult> {
     }
   }
 
+  // Only the county's word can complete a unit that has a source with no votes at all.
+  claim if succeeds and county_export.parse(export, county) returns read {
+    county_export.has_reported_column(export) or every race in result {
+      every unit in race.units {
+        not tally.have_all_reported(unit.sources) or every source in unit.sources {
+          county.sources.get(source.id) is some(listed)
+            and county_export.shows_a_vote(read.rows, listed)
+        }
+      }
+    }
+  }
+
   by_contest = county_export.parse(export, county).by_contest
   var results = List<ContestResult>()
   for at, sources in by_contest { results.push(ContestResult(county.contests[at], sources)) }

@@ -222,13 +222,11 @@ fn without_padding(text: Str) -> List<Text> {
     .map(line => " ".repeat(line.size - line.trim_start().size) + line.words().list().join(" "))
 }
 
-test "every file matches the model, and no vote is lost" (county: County, seed: u32) {
-  var rng = random.new(seed)
-  totals = county.totals(edit rng)
+fn expect_model(county: County, totals: [Total], export: Str) {
   units = model_units(county, totals)
 
   parsed = mapping.parse(county.mapping_json())
-  results = into_units(generated_county.export_of(totals, edit rng), parsed)
+  results = into_units(export, parsed)
 
   for contest, listed in county.contests {
     for at in 0..listed.candidates.size {
@@ -243,4 +241,23 @@ test "every file matches the model, and no vote is lost" (county: County, seed: 
   expect report.summary(parsed, results) == model_summary(county, totals, units)
   expect without_padding(report.full_text(parsed, results))
     == without_padding(model_report(county, totals, units))
+}
+
+test "every file matches the model, and no vote is lost" (county: County, seed: u32) {
+  var rng = random.new(seed)
+  totals = county.totals(edit rng)
+  expect_model(county, totals, generated_county.export_of(totals, edit rng))
+}
+
+test "without a reported column, only a source with a vote reports" (county: County, seed: u32) {
+  var rng = random.new(seed)
+  totals = county.totals(edit rng)
+  with_votes = sources_of(totals.filter(total => total.votes > 0))
+  believed = totals.map(total => Total {
+    ..total,
+    is_reported: total.has_number() and with_votes.has(total.source),
+  })
+
+  export = generated_county.without_last_column(generated_county.export_of(totals, edit rng))
+  expect_model(county, believed, export)
 }
