@@ -13,9 +13,6 @@ and one voting method. A *unit* is a set of cells that the state gets one figure
   which rule 5 needs. Nothing else shows that a contest with no state id is still being counted, so
   the summary can say `8 of 8 units complete` above a levy's total that lacks a drop box. The
   alternative is to list such a contest's awaited sources too.
-- **Should the `reported` column be required?** It's optional, and without it every 0 is believed.
-  If a tabulator prints 0 for groups that it hasn't counted, the state then gets complete units of
-  zeros, against rule 5. Requiring it would refuse the exports of tabulators that have no such column.
 - **Should an existing empty folder be refused?** It's accepted, and a new folder takes its place,
   without its group or access list. So one that was set up for an uploader may become unreadable to
   them. The alternative is to accept only a name that's free.
@@ -32,11 +29,15 @@ and one voting method. A *unit* is a set of cells that the state gets one figure
 4. A unit is complete only when all its sources have reported, and then the state gets its figures.
 5. An unreported count never appears as zero, even in a total whose other counts are reported zeros.
 6. A run's files appear together or not at all, and replace nothing but an empty folder.
+7. Without a `reported` column, no unit is complete while one of its sources shows no vote anywhere
+   in the export.
 
 ## Other rules
 - A source has reported in a contest only when every line of every candidate has, including those
   with no state id. An export that omits its zero rows therefore leaves units incomplete.
 - Votes in a row marked `reported` = `no` are part of the county's total, and are withheld.
+- The warning about zeros is printed only once the files are saved. It doesn't count a source that
+  has only blanks, or no rows.
 - Names match exactly, including case and spaces. Votes are plain digits.
 - An unknown column or mapping field is refused, since it may be a misspelled `reported` or
   `state_id`.

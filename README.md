@@ -41,9 +41,14 @@ question or scattered write-ins. Those votes are withheld.
 This is CSV in UTF-8, with the columns `counting_group`, `ballot_version`, `contest`, `candidate`
 and `votes`, and optionally `party` and `reported` (`yes` or `no`).
 
-A count is unreported if it has no row, its `votes` is blank or its `reported` is `no`. **If your
-tabulator prints 0 for groups that it hasn't counted, you need the `reported` column,** since
-otherwise a 0 is taken as a real zero.
+A count is unreported if it has no row, its `votes` is blank or its `reported` is `no`.
+
+Some tabulators print 0 for groups that they haven't counted. So **without a `reported` column, a
+source's zeros are believed only if it has a vote in some row,** for any contest or candidate.
+Otherwise they're treated as blank. The run still saves and exits with 0, and one line on standard
+error says how many sources that happened to. This has two limits, which the column removes:
+- A source that truly has no votes never reports.
+- A partly counted source's zeros are believed.
 
 A row that's repeated, or that the mapping doesn't expect, stops the run. Each such problem is
 listed, and nothing is written.
@@ -65,7 +70,8 @@ that the program accepts:
   precincts, methods and contests that the mapping gives it. Every version is counted in every
   precinct that uses it.
 - **Rows.** Each row of the export lands once, on its own source, contest, candidate and party line,
-  with its votes and whether they're reported. A count that has no row is unreported.
+  with its votes and whether they're reported. A count that has no row is unreported. Without a
+  `reported` column, a row is reported just when it has a number and its source has a vote.
 - **Rule 1.** Each candidate's exported and withheld votes add up exactly to the votes in that
   candidate's rows.
 - **Rule 2.** Every source is in exactly one of a contest's units, along with all that overlap it.
@@ -78,6 +84,7 @@ that the program accepts:
   is, and the `sources` and `reported` columns are right. In the state's contests, every unit has a
   row in completeness.csv, and one in results.csv for each candidate with a state id. Neither file
   has more rows than that.
+- **Rule 7.** Without a `reported` column, every source of a complete unit has a vote in some row.
 - **The report.** If a candidate has any votes, the function that works out the three numbers for
   "Votes received so far" gets them right, and they add up. The function that words a total gives
   `0` only for counts that are all reported zeros.
@@ -93,11 +100,13 @@ to its CSV writer. They don't rule out a panic. These are only tested:
   and methods, whether a row says `partial` or `unreported`, and the `waiting_for` column.
 - The summary line and the rest of the report, including the row and column that each number is put
   in, which counts go into the other sections' totals, and which cells are listed as left out.
+- The warning about zeros, and the number of sources that it gives.
 - That each text is saved under its own file name, and rule 6, which is tried with kills, power
   cuts, disk failures and two runs at once.
 
 Both CSV files, the summary and every section of the report are compared with a slow model, on
-generated counties whose groups, contests, candidates and party lines vary.
+generated counties whose groups, contests, candidates and party lines vary, with and without the
+`reported` column.
 
 That the votes fit in 64 bits is checked at run time, and an export with more is refused. A county
 of 5,000 precincts and 2.4 million rows takes about 2 seconds and 300 MB. One with 700 vote

@@ -1,5 +1,5 @@
 // Reads the county's export into a count for every party line that the mapping expects.
-part county_export_proof, county_export_terms
+part county_export_proof, county_export_terms, county_export_zeros
 
 import csv
 import ./contests { Candidate, Contest, titles_of }
@@ -17,6 +17,7 @@ data InvalidRow { message: Text }
 
 pub type Export {
   pub readonly by_contest: List<List<SourceCounts>>,  // each in the mapping's order
+  pub readonly blanked_source_count: Size,            // how many had their zeros treated as blank
   pub readonly rows: ProofOnly<List<Row>>,
 }
 
@@ -44,6 +45,7 @@ fn read_rows(text: Str, county: Mapping) -> Export {
   spec start = rows
   spec var seen: List<Row> = []
   check_columns(rows.names)
+  can_confirm_zeros = rows.names.has("reported")
 
   // One slip in the mapping can spoil thousands of rows, so each message is given once.
   var sheet = Sheet(county), lines_with = Map<Text, List<Size>>()
@@ -64,7 +66,8 @@ fn read_rows(text: Str, county: Mapping) -> Export {
   }
 
   prove are_rows_of(seen, text)
-  Export { by_contest: take sheet.by_contest, rows: proof_only(seen) }
+  blanked_source_count = if can_confirm_zeros { 0 } else { sheet.blank_unconfirmed_zeros(county) }
+  Export { by_contest: take sheet.by_contest, blanked_source_count, rows: proof_only(seen) }
 }
 
 fn describe_lines(lines: [Size]) -> Text {

@@ -4,8 +4,15 @@ part of county_export
 pub spec fn is_export_of(export: Export, text: Str, county: Mapping) -> Bool {
   are_rows_of(export.rows, text)
     and is_laid_out(export.by_contest, county)
-    and holds_just(export.by_contest, export.rows, county)
     and has_totals_of(export.by_contest, export.rows, county)
+    and if has_reported_column(text) {
+      holds_just(export.by_contest, export.rows, county)
+    } else {
+      holds_just_sources_with_votes(export.by_contest, export.rows, county)
+        and every sources in export.by_contest {
+          report_only_with_votes(sources, export.rows, county)
+        }
+    }
 }
 
 // One row of the export, as it's written.
@@ -72,6 +79,14 @@ pub spec fn has_reported_column(text: Str) -> Bool {
 // Whether any of the source's rows, in any contest, has a vote.
 pub spec fn shows_a_vote(rows: [Row], source: Source) -> Bool {
   any row in rows { is_from(row, source) and value_of_digits(row.votes, 10) > 0 }
+}
+
+spec fn report_only_with_votes(sources: [SourceCounts], rows: [Row], county: Mapping) -> Bool {
+  every source in sources {
+    if tally.have_all_reported([source]) {
+      county.sources.get(source.id) is some(listed) and shows_a_vote(rows, listed)
+    }
+  }
 }
 
 spec fn is_from(row: Row, source: Source) -> Bool {
@@ -157,12 +172,31 @@ spec fn has_label(row: Row, label: Label?) -> Bool {
 
 // Whether each row lands once, on the count that it names, and no count comes from anywhere else.
 spec fn holds_just(by_contest: [List<SourceCounts>], rows: [Row], county: Mapping) -> Bool {
+  has_places_for(by_contest, rows, county) and every place: Place {
+    comes_from(count_at(by_contest, place), rows, label_at(by_contest, county, place))
+  }
+}
+
+// The same, except that a source with no vote in any row has no counts.
+spec fn holds_just_sources_with_votes(
+  by_contest: [List<SourceCounts>],
+  rows: [Row],
+  county: Mapping,
+) -> Bool {
+  has_places_for(by_contest, rows, county) and every place: Place {
+    label = label_at(by_contest, county, place)
+    if label is some(known) and not shows_a_vote(rows, known.source) {
+      count_at(by_contest, place) is some(:missing) and rows_with(rows, label).size <= 1
+    } else {
+      comes_from(count_at(by_contest, place), rows, label)
+    }
+  }
+}
+
+spec fn has_places_for(by_contest: [List<SourceCounts>], rows: [Row], county: Mapping) -> Bool {
   every row in rows {
     any place: Place { has_label(row, label_at(by_contest, county, place)) }
   }
-    and every place: Place {
-      comes_from(count_at(by_contest, place), rows, label_at(by_contest, county, place))
-    }
 }
 
 spec fn comes_from(count: Count?, rows: [Row], label: Label?) -> Bool {

@@ -53,7 +53,7 @@ fn bytes_to_remodel(mapping_text: Str) -> Int {
   }
 
   sim.bytes_allocated(() => {
-    results = remodel.into_units(export, county)
+    results = remodel.into_units(export, county).results
     _ = state_files.results_csv(county, results)
     _ = state_files.completeness_csv(county, results)
     _ = report.full_text(county, results)

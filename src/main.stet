@@ -69,6 +69,13 @@ fn print_summary(summary: Str) {
   }
 }
 
+fn warn_of_blanked_zeros(source_count: Size) {
+  io.print_error(
+    "county-results: the zeros of {source_count.with_noun("source")} with no votes "
+      + "were treated as blank. A `reported` column can confirm real zeros"
+  )
+}
+
 fn invalid(file: cli.File, messages: [Text]) -> Failure {
   Failure {
     exit_code: invalid_input,
@@ -86,12 +93,17 @@ fn run(options: Options) {
   mapping_text = read_text(options.mapping)
   county = mapping.parse(mapping_text) catch e { fail invalid(options.mapping, [e.message]) }
   export = read_text(options.export)
-  results = remodel.into_units(export, county) catch e { fail invalid(options.export, e.messages) }
+  remodeled = remodel.into_units(export, county) catch e {
+    fail invalid(options.export, e.messages)
+  }
+
+  results = remodeled.results
   save_run(options.out, [
     ("results.csv", state_files.results_csv(county, results)),
     ("completeness.csv", state_files.completeness_csv(county, results)),
     ("report.txt", report.full_text(county, results)),
   ])
+  if remodeled.blanked_source_count > 0 { warn_of_blanked_zeros(remodeled.blanked_source_count) }
   print_summary(report.summary(county, results))
 }
 

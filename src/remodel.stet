@@ -16,19 +16,24 @@ spec fn has_state_id(contest: Contest) -> [Bool] {
   contest.candidates.map(candidate => candidate.state_id is not none)
 }
 
+pub data Remodeled {
+  results: List<ContestResult>,  // in the mapping's order
+  blanked_source_count: Size,    // how many sources had their zeros treated as blank
+}
+
 // Each contest has its own units, so a source only combines cells in the contests on its ballot.
-pub fn into_units(export: Str, county: Mapping) -> List<ContestResult> {
+pub fn into_units(export: Str, county: Mapping) -> Remodeled {
   // Every export that can be read is remodeled, and each contest gets its own counts.
   claim succeeds == (county_export.parse(export, county) succeeds)
   claim if county_export.parse(export, county) returns read {
-    succeeds and result.size == county.contests.size and every at, race in result {
+    succeeds and result.results.size == county.contests.size and every at, race in result.results {
       race.contest == county.contests[at] and race.sources == read.by_contest[at]
     }
   }
 
   // Each candidate's exported and withheld votes add up to the votes in that candidate's rows.
   claim if succeeds and county_export.parse(export, county) returns read {
-    every race in result {
+    every race in result.results {
       every at, candidate in race.contest.candidates {
         tally.exported_votes(race.units, at) + tally.withheld_votes(race.units, at)
           == county_export.total_of(read.rows, race.contest, candidate)
@@ -38,7 +43,7 @@ pub fn into_units(export: Str, county: Mapping) -> List<ContestResult> {
 
   // Only the county's word can complete a unit that has a source with no votes at all.
   claim if succeeds and county_export.parse(export, county) returns read {
-    county_export.has_reported_column(export) or every race in result {
+    county_export.has_reported_column(export) or every race in result.results {
       every unit in race.units {
         not tally.have_all_reported(unit.sources) or every source in unit.sources {
           county.sources.get(source.id) is some(listed)
@@ -48,11 +53,11 @@ pub fn into_units(export: Str, county: Mapping) -> List<ContestResult> {
     }
   }
 
-  by_contest = county_export.parse(export, county).by_contest
+  parsed = county_export.parse(export, county)
   var results = List<ContestResult>()
-  for at, sources in by_contest { results.push(ContestResult(county.contests[at], sources)) }
+  for at, sources in parsed.by_contest { results.push(ContestResult(county.contests[at], sources)) }
 
-  results
+  Remodeled { results, blanked_source_count: parsed.blanked_source_count }
 }
 
 fn ContestResult.new(contest: Contest, sources: [SourceCounts]) -> ContestResult {

@@ -222,11 +222,13 @@ fn without_padding(text: Str) -> List<Text> {
     .map(line => " ".repeat(line.size - line.trim_start().size) + line.words().list().join(" "))
 }
 
-fn expect_model(county: County, totals: [Total], export: Str) {
+fn expect_model(county: County, totals: [Total], export: Str, blanked_source_count: Size = 0) {
   units = model_units(county, totals)
 
   parsed = mapping.parse(county.mapping_json())
-  results = into_units(export, parsed)
+  remodeled = into_units(export, parsed)
+  results = remodeled.results
+  expect remodeled.blanked_source_count == blanked_source_count
 
   for contest, listed in county.contests {
     for at in 0..listed.candidates.size {
@@ -259,5 +261,6 @@ test "without a reported column, only a source with a vote reports" (county: Cou
   })
 
   export = generated_county.without_last_column(generated_county.export_of(totals, edit rng))
-  expect_model(county, believed, export)
+  blanked = sources_of(believed.filter(total => total.has_number() and not total.is_reported))
+  expect_model(county, believed, export, blanked.size)
 }

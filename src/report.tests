@@ -1,9 +1,9 @@
 const sample_mapping: Str = embed "../example/mapping.json"
-const header = "counting_group,ballot_version,contest,candidate,party,votes\n"
+const header = "counting_group,ballot_version,contest,candidate,party,votes,reported\n"
 
 fn report_on(rows: Str, mapping_text: Str = sample_mapping) -> Text {
   county = mapping.parse(mapping_text)
-  full_text(county, remodel.into_units(header + rows, county))
+  full_text(county, remodel.into_units(header + rows, county).results)
 }
 
 test "before anything is counted, no candidate is shown with zero" {
@@ -19,13 +19,13 @@ test "a partial unit tells a reported zero from a missing count" {
       Reyes, Ada  unreported
       Stone, Bo            0
     """
-  expect report_on("Town Hall,A,Governor,\"Stone, Bo\",REP,0\n").contains(indented(expected))
+  expect report_on("Town Hall,A,Governor,\"Stone, Bo\",REP,0,yes\n").contains(indented(expected))
 }
 
 test "one reported zero doesn't make the missing counts beside it look like zeros" {
   rows = `
-    Firehouse,B,Governor,"Reyes, Ada",WFP,0
-    Firehouse,B,Library Levy,No,,0
+    Firehouse,B,Governor,"Reyes, Ada",WFP,0,yes
+    Firehouse,B,Library Levy,No,,0,yes
     `
   lines = report_on("{rows}\n").lines().map(line => line.words().list().join(" "))
   expect lines[1..].filter(line => line.words().has("0")) == [

@@ -5,7 +5,7 @@ const empty_export = "counting_group,ballot_version,contest,candidate,votes\n"
 
 fn completeness_rows(mapping_text: Str) -> List<List<Text>> {
   county = mapping.parse(mapping_text)
-  csv.rows(completeness_csv(county, remodel.into_units(empty_export, county)), ',')
+  csv.rows(completeness_csv(county, remodel.into_units(empty_export, county).results), ',')
 }
 
 test "a unit is placed by its first cell, even if its last source brings that cell" {
@@ -26,9 +26,9 @@ test "wherever an export is cut short, it's refused or gives no figure that the 
   county = mapping.parse(sample_mapping)
   var accepted = 0
   for size in 0..=sample_export.size {
-    results = remodel.into_units(sample_export.first_bytes(size), county) catch _ { continue }
+    remodeled = remodel.into_units(sample_export.first_bytes(size), county) catch _ { continue }
     accepted += 1
-    for row in results_csv(county, results).lines() {
+    for row in results_csv(county, remodeled.results).lines() {
       expect row.ends_with(",") or expected_results.lines().has(row)
     }
   }

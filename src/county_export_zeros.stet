@@ -1,0 +1,194 @@
+// Tabulators print 0 for what they haven't counted. So in an export with no `reported` column, a
+// source's zeros are believed only if it has a vote, in any contest.
+part of county_export
+
+// Call this after the last row. Returns how many sources had a zero to blank.
+fn Sheet.blank_unconfirmed_zeros(edit self, county: Mapping) -> Size {
+  proved require is_sound(self, county)
+  claim is_laid_out(@by_contest, county) and has_totals_of(@by_contest, @rows, county)
+  claim holds_just_sources_with_votes(@by_contest, @rows, county)
+  claim every sources in @by_contest { report_only_with_votes(sources, @rows, county) }
+
+  spec as_written = self
+  source_count = blank_sources_without_votes(edit @by_contest)
+  proof blanking_follows_the_rows(as_written, @by_contest, county)
+  proof reported_sources_show_votes(self, county)
+  source_count
+}
+
+fn blank_sources_without_votes(edit by_contest: List<List<SourceCounts>>) -> Size {
+  claim are_all_blanked(old by_contest, by_contest)
+
+  with_votes = sources_with_votes(by_contest)
+  var blanked = Set<Size>()
+  for contest, edit sources in by_contest {
+    invariant every rest in contest..by_contest.size { by_contest[rest] == (old by_contest)[rest] }
+    invariant every done in 0..contest {
+      are_blanked((old by_contest)[done], by_contest[done], old by_contest)
+    }
+
+    for at, edit source in sources {
+      invariant every rest in at..sources.size { sources[rest] == (old by_contest)[contest][rest] }
+      invariant every done in 0..at {
+        is_blanked((old by_contest)[contest][done], sources[done], old by_contest)
+      }
+
+      prove source == (old by_contest)[contest][at]
+      if with_votes.has(source.id) { continue }
+      if source.counts.any(lines => lines.has(:reported(0))) { _ = blanked.add(source.id) }
+      source.counts = source.counts.map(lines => List.filled(lines.size, Count.missing))
+      prove have_same_shape((old by_contest)[contest][at], source) and is_blank(source)
+    }
+  }
+
+  blanked.size
+}
+
+fn sources_with_votes(by_contest: [List<SourceCounts>]) -> Set<Size> {
+  claim every id: Size { result.has(id) == has_a_vote(by_contest, id) }
+
+  var ids = Set<Size>()
+  for sources in by_contest {
+    for source in sources {
+      if source.counts.any(lines => lines.any(count => count.votes() > 0)) {
+        _ = ids.add(source.id)
+      }
+    }
+  }
+
+  ids
+}
+
+// The terms that the claims use.
+
+spec fn has_a_vote(by_contest: [List<SourceCounts>], id: Int) -> Bool {
+  any sources in by_contest {
+    any source in sources {
+      source.id == id and any lines in source.counts {
+        any count in lines { count.votes() > 0 }
+      }
+    }
+  }
+}
+
+// Whether the only change is that the sources with no votes have lost their counts.
+spec fn are_all_blanked(before: [List<SourceCounts>], after: [List<SourceCounts>]) -> Bool {
+  before.size == after.size
+    and every contest, sources in after { are_blanked(before[contest], sources, before) }
+}
+
+spec fn are_blanked(
+  before: [SourceCounts],
+  after: [SourceCounts],
+  by_contest: [List<SourceCounts>],
+) -> Bool {
+  before.size == after.size
+    and every at, source in after { is_blanked(before[at], source, by_contest) }
+}
+
+spec fn is_blanked(
+  before: SourceCounts,
+  after: SourceCounts,
+  by_contest: [List<SourceCounts>],
+) -> Bool {
+  if has_a_vote(by_contest, before.id) {
+    after == before
+  } else {
+    have_same_shape(before, after) and is_blank(after)
+  }
+}
+
+proof fn blanking_follows_the_rows(sheet: Sheet, after: [List<SourceCounts>], county: Mapping) {
+  spec before = sheet.by_contest
+  spec rows = sheet.rows
+
+  require is_sound(sheet, county) and are_all_blanked(before, after)
+
+  claim is_laid_out(after, county)
+  claim holds_just_sources_with_votes(after, rows, county)
+  claim has_totals_of(after, rows, county)
+
+  layout_is_kept(before, after, county)
+  blanking_loses_no_vote(before, after)
+  prove every id, source in county.sources {
+    has_a_vote(before, id) == shows_a_vote(rows, source)
+  } by {
+    votes_come_from_rows(sheet, county, id)
+  }
+
+  prove every place: Place {
+    if label_at(before, county, place) is some(label) and not shows_a_vote(rows, label.source) {
+      count_at(after, place) is some(:missing)
+    } else {
+      count_at(after, place) == count_at(before, place)
+    }
+  }
+}
+
+proof fn blanking_loses_no_vote(before: [List<SourceCounts>], after: [List<SourceCounts>]) {
+  require are_all_blanked(before, after)
+  claim every contest, sources in after {
+    every candidate: Size {
+      tally.county_votes(sources, candidate) == tally.county_votes(before[contest], candidate)
+    }
+  }
+}
+
+proof fn votes_come_from_rows(sheet: Sheet, county: Mapping, id: Size) {
+  spec by_contest = sheet.by_contest
+  spec rows = sheet.rows
+
+  require is_sound(sheet, county) and id < county.sources.size
+
+  claim has_a_vote(by_contest, id) == shows_a_vote(rows, county.sources[id])
+
+  prove every place: Place {
+    if count_at(by_contest, place) is some(count)
+        and label_at(by_contest, county, place) is some(label)
+        and count.votes() > 0 {
+      shows_a_vote(rows, label.source)
+    }
+  }
+
+  prove every row in rows {
+    every place: Place {
+      if has_label(row, label_at(by_contest, county, place)) {
+        count_at(by_contest, place) is some(count)
+          and count.votes() == value_of_digits(row.votes, 10)
+      }
+    }
+  }
+
+  prove every contest, sources in by_contest {
+    every source, counts in sources {
+      every candidate, lines in counts.counts {
+        every line, count in lines {
+          count_at(by_contest, Place { contest, source, candidate, line }) == count
+        }
+      }
+    }
+  }
+}
+
+// Every source has a first count, which would be missing if the source showed no vote.
+proof fn reported_sources_show_votes(sheet: Sheet, county: Mapping) {
+  spec by_contest = sheet.by_contest
+  spec rows = sheet.rows
+
+  require is_laid_out(by_contest, county)
+    and holds_just_sources_with_votes(by_contest, rows, county)
+
+  claim every contest, sources in by_contest { report_only_with_votes(sources, rows, county) } by {
+    prove every at, source in sources {
+      if tally.have_all_reported([source]) {
+        county.sources.get(source.id) is some(listed) and shows_a_vote(rows, listed)
+      }
+    } by {
+      first = Place { contest, source: at, candidate: 0, line: 0 }
+      prove belongs_in(source, county, contest)
+      prove label_at(by_contest, county, first) is some(label)
+        and label.source == county.sources[source.id]
+      prove count_at(by_contest, first) == source.counts[0][0]
+    }
+  }
+}
