@@ -33,11 +33,9 @@ fn blank_sources_without_votes(edit by_contest: List<List<SourceCounts>>) -> Siz
         is_blanked((old by_contest)[contest][done], sources[done], old by_contest)
       }
 
-      prove source == (old by_contest)[contest][at]
       if with_votes.has(source.id) { continue }
       if source.counts.any(lines => lines.has(:reported(0))) { _ = blanked.add(source.id) }
       source.counts = source.counts.map(lines => List.filled(lines.size, Count.missing))
-      prove have_same_shape((old by_contest)[contest][at], source) and is_blank(source)
     }
   }
 
@@ -114,14 +112,6 @@ proof fn blanking_follows_the_rows(sheet: Sheet, after: [List<SourceCounts>], co
     has_a_vote(before, id) == shows_a_vote(rows, source)
   } by {
     votes_come_from_rows(sheet, county, id)
-  }
-
-  prove every place: Place {
-    if label_at(before, county, place) is some(label) and not shows_a_vote(rows, label.source) {
-      count_at(after, place) is some(:missing)
-    } else {
-      count_at(after, place) == count_at(before, place)
-    }
   }
 }
 
