@@ -162,8 +162,12 @@ fn elm_export(votes_by_source: [Str; 4], has_reported_column: Bool = false) -> T
   text
 }
 
+fn with_elm(export: Str, scene: fn()) {
+  scenarios.run(main, autostart: false, files: [("map", elm_mapping), ("export", export)], scene)
+}
+
 fn expect_elm(export: Str, summary: Str, stderr: Str = "") {
-  scenarios.run(main, autostart: false, files: [("map", elm_mapping), ("export", export)], () => {
+  with_elm(export, () => {
     expect run_command("map export out") == CommandResult { stdout: "Elm: {summary}\n", stderr }
   })
 }
@@ -230,4 +234,24 @@ test "the warning counts only the sources that had a zero, however it's written"
     "1 of 6 units complete, 9 votes exported, 6 withheld",
     zeros_warning("1 source"),
   )
+}
+
+test "a local contest isn't shown as final just because the state's units are" with scenarios {
+  export =
+    elm_export(["10,2,8,1,15", "20,0,30,0,25,5", "5,1,4,0,7", "6,0,3,0"], has_reported_column: true)
+  with_elm(export, () => {
+    expect run_command("map export out")
+      == CommandResult { stdout: "Elm: 6 of 6 units complete, 111 votes exported, 31 withheld\n" }
+
+    text = read_file("out/report.txt") else panic("the run succeeded")
+    lines = text.lines().map(line => line.words().list().join(" "))
+    expect lines.has("Governor Reyes 44 44 0")
+    expect lines.filter(line => line.starts_with("Levy")) == [
+      "Levy Yes 25 so far 0 25",
+      "Levy No 5 so far 0 5",
+      "Levy Yes 25 so far",
+      "Levy No 5 so far",
+      "Levy, waiting for Mail (B)",
+    ]
+  })
 }
