@@ -97,9 +97,9 @@ fn model_summary(county: County, totals: [Total], units: [ModelUnit]) -> Text {
 }
 
 fn shown_total(totals: [Total]) -> Text {
-  if votes_of(totals) > 0 { return votes_of(totals).with_commas() }
-  if totals.all(total => total.is_reported) { return "0" }
-  if has_begun(totals) { "0 so far" } else { "unreported" }
+  votes = votes_of(totals).with_commas()
+  if totals.all(total => total.is_reported) { return votes }
+  if has_begun(totals) { "{votes} so far" } else { "unreported" }
 }
 
 // The lines of each of the report's sections that depend on the contests.
@@ -165,6 +165,18 @@ fn add_loss(edit lines: List<Text>, unit: ModelUnit, label: Str, sources: [Text]
   lines.append([unit.name, cause, "  in: K{unit.contest}"])
 }
 
+fn model_still_counted(county: County, totals: [Total]) -> List<Text> {
+  var lines = List<Text>()
+  for contest, listed in county.contests {
+    awaited = sources_of(totals.filter(total => total.contest == contest and not total.is_reported))
+    if listed.is_local() and not awaited.is_empty() {
+      lines.push("K{contest}, waiting for {awaited.join("; ")}")
+    }
+  }
+
+  lines
+}
+
 // Wherever a state contest is on a precinct's ballots, each method is in a unit or is listed here.
 fn model_uncovered(county: County, totals: [Total], units: [ModelUnit]) -> List<Text> {
   var lines = List<Text>()
@@ -209,6 +221,10 @@ fn model_report(county: County, totals: [Total], units: [ModelUnit]) -> Text {
     model_section("Lost: party lines that are added together", lines.combined_lines),
     model_section("Withheld: units that aren't complete", lines.incomplete),
     model_section("Withheld: candidates that have no state id", lines.local),
+    model_section(
+      "Still being counted: contests that have no state id",
+      model_still_counted(county, totals),
+    ),
     model_section(
       "Left out: precincts and methods that no source covers",
       model_uncovered(county, totals, units),

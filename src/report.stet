@@ -3,7 +3,7 @@ import unicode
 import ./mapping { Mapping }
 import ./partition { Cell }
 import ./remodel { ContestResult }
-import ./tally { Count, Unit }
+import ./tally { Count, SourceCounts, Unit }
 
 pub fn summary(county: Mapping, results: [ContestResult]) -> Text {
   var unit_count = 0, complete_count = 0, exported = 0, withheld = 0
@@ -54,7 +54,11 @@ fn total_text(counts: [Count]) -> Text {
   claim (result == "unreported") == counts.all(count => count is :missing)
 
   spec received = counts.sum(count => count.votes())
-  claim if received > 0 { result == decimal_with_commas(received) }
+  spec is_final = are_reported(counts)
+  claim result == "unreported" or result == marked_total(received, is_final)
+
+  // Nobody takes a total for final while one of its counts is still out.
+  claim if is_plain_number(result) { is_final }
 
   // Nobody reads that a candidate has no votes, while a count that may have some is still out.
   claim (result == "0") == (counts.size > 0 and counts.all(count => count is :reported(0)))
@@ -66,11 +70,16 @@ fn total_text(counts: [Count]) -> Text {
 }
 
 fn line_counts(race: ContestResult, candidate: Size, line: Size) -> List<Count> {
+  claim are_reported(result) == every source in race.sources {
+    tally.lines_of(source, candidate).get(line) is some(:reported(_))
+  }
+
   race.units.flat_map(unit => unit.sources.map(source => source.counts[candidate][line]))
 }
 
 fn unit_counts(unit: Unit, candidate: Size) -> List<Count> {
   claim result.sum(count => count.votes()) == tally.county_votes(unit.sources, candidate)
+  claim are_reported(result) == is_fully_counted(unit.sources, candidate)
 
   unit.sources.flat_map(source => source.counts[candidate])
 }
@@ -78,6 +87,7 @@ fn unit_counts(unit: Unit, candidate: Size) -> List<Count> {
 fn candidate_counts(race: ContestResult, candidate: Size) -> List<Count> {
   require candidate < race.contest.candidates.size
   claim result.sum(count => count.votes()) == tally.county_votes(race.sources, candidate)
+  claim are_reported(result) == is_fully_counted(race.sources, candidate)
 
   var counts = List<Count>()
   for at, unit in race.units {
@@ -95,12 +105,13 @@ fn candidate_counts(race: ContestResult, candidate: Size) -> List<Count> {
 fn reconciled_figures(race: ContestResult, candidate: Size) -> List<Text> {
   require candidate < race.contest.candidates.size
 
-  // The three numbers that a reader sees add up.
+  // The three numbers that a reader sees add up, and the first is marked until all its counts are
+  // in.
   spec total = tally.county_votes(race.sources, candidate)
   spec exported = tally.exported_votes(race.units, candidate)
   claim if total > 0 {
     result.size == 3
-      and result[0] == decimal_with_commas(total)
+      and result[0] == marked_total(total, is_fully_counted(race.sources, candidate))
       and result[1] == decimal_with_commas(exported)
       and result[2] == decimal_with_commas(total - exported)
   }
@@ -256,4 +267,22 @@ fn cells_in_no_unit(county: Mapping, race: ContestResult) -> List<Cell> {
 
 fn cells_of(county: Mapping, precinct: Size) -> List<Cell> {
   List.filled_by(county.methods.size, method => Cell { precinct, method })
+}
+
+// The terms that the claims use.
+
+spec fn are_reported(counts: [Count]) -> Bool {
+  every count in counts { count is :reported(_) }
+}
+
+spec fn is_fully_counted(sources: [SourceCounts], candidate: Int) -> Bool {
+  every source in sources { are_reported(tally.lines_of(source, candidate)) }
+}
+
+spec fn marked_total(votes: Int, is_final: Bool) -> [u8] {
+  if is_final { decimal_with_commas(votes) } else { decimal_with_commas(votes) + " so far" }
+}
+
+spec fn is_plain_number(text: [u8]) -> Bool {
+  every byte in text { byte is '0'..='9' | ',' }
 }

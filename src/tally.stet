@@ -225,7 +225,7 @@ fn has_lines_for(source: SourceCounts, candidate_count: Size) -> Bool {
 
 // The terms that the claims use.
 
-spec fn lines_of(source: SourceCounts, candidate: Int) -> [Count] {
+pub spec fn lines_of(source: SourceCounts, candidate: Int) -> [Count] {
   source.counts.get(candidate) else []
 }
 
