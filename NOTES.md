@@ -9,10 +9,6 @@ and one voting method. A *unit* is a set of cells that the state gets one figure
 - **Does the state want running totals?** We assume not. A unit's figures are all withheld until it
   is complete, since a partial sum treats the missing sources as zero. The cost is that one late
   mail group holds back the mail figures of every precinct in its unit.
-- **Should the report mark every total that's still partial?** It marks only a zero, as `0 so far`,
-  which rule 5 needs. Nothing else shows that a contest with no state id is still being counted, so
-  the summary can say `8 of 8 units complete` above a levy's total that lacks a drop box. The
-  alternative is to list such a contest's awaited sources too.
 - **Should an existing empty folder be refused?** It's accepted, and a new folder takes its place,
   without its group or access list. So one that was set up for an uploader may become unreadable to
   them. The alternative is to accept only a name that's free.
@@ -31,6 +27,7 @@ and one voting method. A *unit* is a set of cells that the state gets one figure
 6. A run's files appear together or not at all, and replace nothing but an empty folder.
 7. Without a `reported` column, no unit is complete while one of its sources shows no vote anywhere
    in the export.
+8. A total of received votes in the report is a plain number only when all its counts are reported.
 
 ## Other rules
 - A source has reported in a contest only when every line of every candidate has, including those

@@ -60,8 +60,10 @@ listed, and nothing is written.
   sources it's waiting for.
 - **report.txt** sets each candidate's county total beside the exported and withheld votes, and
   lists the distinctions that were lost and the figures that were withheld. Its totals are the votes
-  received so far. One is `unreported` if none of its counts has arrived, and `0 so far` if those
-  that have are zero and others are still out.
+  received so far. One is `unreported` if none of its counts has arrived, and otherwise ends in
+  `so far` until all its own counts are reported, as in `1,200 so far`. The Exported and Withheld
+  columns and the summary are always plain. The summary counts only the state's units, so "Still
+  being counted" lists the sources that each contest with no state id is waiting for.
 
 ## What's proved, and what's tested
 The rules are numbered as in [NOTES.md](NOTES.md). These are proved for every mapping and export
@@ -85,9 +87,11 @@ that the program accepts:
   row in completeness.csv, and one in results.csv for each candidate with a state id. Neither file
   has more rows than that.
 - **Rule 7.** Without a `reported` column, every source of a complete unit has a vote in some row.
-- **The report.** If a candidate has any votes, the function that works out the three numbers for
-  "Votes received so far" gets them right, and they add up. The function that words a total gives
-  `0` only for counts that are all reported zeros.
+- **Rule 8, and the report.** If a candidate has any votes, the function that works out the three
+  numbers for "Votes received so far" gets them right, and they add up. The function that words a
+  total gives a plain number just when its counts are all reported, so `0` means reported zeros.
+  Those that gather the counts of a candidate, a party line or a candidate in one unit find an
+  unreported one just when there is one.
 - **Saving.** The program writes files only through the library's call that saves a whole folder,
   and never lets that call replace a folder with anything in it. A run saves only once both inputs
   are accepted, and prints its summary after that. It returns 0 just when the save succeeded.
@@ -99,7 +103,8 @@ to its CSV writer. They don't rule out a panic. These are only tested:
 - The two CSV files' headers and the order of their rows, that a unit's name gives its own precincts
   and methods, whether a row says `partial` or `unreported`, and the `waiting_for` column.
 - The summary line and the rest of the report, including the row and column that each number is put
-  in, which counts go into the other sections' totals, and which cells are listed as left out.
+  in, that the other sections ask for the right totals, the votes in a party line's total, and what's
+  listed as still being counted or left out.
 - The warning about zeros, and the number of sources that it gives.
 - That each text is saved under its own file name, and rule 6, which is tried with kills, power
   cuts, disk failures and two runs at once.

@@ -38,6 +38,10 @@ pub fn full_text(county: Mapping, results: [ContestResult]) -> Text {
     section("Withheld: units that aren't complete", incomplete_units(county, results)),
     section("Withheld: candidates that have no state id", unmapped_candidates(results)),
     section(
+      "Still being counted: contests that have no state id",
+      incomplete_unmapped_contests(county, results),
+    ),
+    section(
       "Left out: precincts and methods that no source covers",
       uncovered_cells(county, results),
     ),
@@ -64,9 +68,8 @@ fn total_text(counts: [Count]) -> Text {
   claim (result == "0") == (counts.size > 0 and counts.all(count => count is :reported(0)))
 
   if counts.all(count => count is :missing) { return "unreported" }
-  votes = counts.sum(count => count.votes())
-  if votes == 0 and counts.any(count => count is not :reported(_)) { return "0 so far" }
-  votes.with_commas()
+  votes = counts.sum(count => count.votes()).with_commas()
+  if counts.all(count => count is :reported(_)) { votes } else { "{votes} so far" }
 }
 
 fn line_counts(race: ContestResult, candidate: Size, line: Size) -> List<Count> {
@@ -94,6 +97,8 @@ fn candidate_counts(race: ContestResult, candidate: Size) -> List<Count> {
     invariant counts.sum(count => count.votes())
       == tally.exported_votes(race.units[..at], candidate)
         + tally.withheld_votes(race.units[..at], candidate)
+    invariant are_reported(counts)
+      == every done in race.units[..at] { is_fully_counted(done.sources, candidate) }
 
     counts.append(unit_counts(unit, candidate))
   }
@@ -231,6 +236,19 @@ fn unmapped_candidates(results: [ContestResult]) -> Text {
   }
 
   unicode.format_table(rows, [:left, :left, :right])
+}
+
+// These contests have no units in the state's files, so nothing else says what they're waiting for.
+fn incomplete_unmapped_contests(county: Mapping, results: [ContestResult]) -> Text {
+  var text = ""
+  for race in results {
+    if race.contest.state_id is not none { continue }
+    awaited = race.units.flat_map(unit => unit.awaited_sources()).sorted()
+    if awaited.is_empty() { continue }
+    text.add("{race.contest.name}, waiting for {county.source_names(awaited)}\n")
+  }
+
+  text
 }
 
 // A mail-only precinct has such a cell, but so does one that the mapping forgot.

@@ -37,6 +37,26 @@ test "one reported zero doesn't make the missing counts beside it look like zero
   ]
 }
 
+test "a total goes by its own counts, and awaited sources go by the mapping's order" {
+  rows = `
+    Firehouse,B,Library Levy,Yes,,1000,yes
+    Mail,B,Library Levy,Yes,,300,yes
+    Mail,B,Library Levy,No,,1200,yes
+    Drop Box,B,Library Levy,Yes,,0,yes
+    `
+
+  // This puts Drop Box's unit before Firehouse's.
+  mail_first = sample_mapping.replace(`["poll", "mail"]`, `["mail", "poll"]`)
+  lines = report_on("{rows}\n", mail_first).lines().map(line => line.words().list().join(" "))
+  expect lines.filter(line => line.starts_with("Library Levy")) == [
+    "Library Levy Yes 1,300 0 1,300",
+    "Library Levy No 1,200 so far 0 1,200",
+    "Library Levy Yes 1,300",
+    "Library Levy No 1,200 so far",
+    "Library Levy, waiting for Firehouse (B); Drop Box (B)",
+  ]
+}
+
 test "a source that mixes methods is named, in just the contests that it affects" {
   mixed = sample_mapping.replace(`Box", "methods": [`, `Box", "methods": ["poll", `)
   expected = "P3:poll+P3:mail\n  counted together by: Drop Box (B)\n  in: Governor"
