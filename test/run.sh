@@ -20,8 +20,7 @@ expect_text() {
 
 example=$(dirname "$0")/../example
 
-mkdir empty
-for folder in new empty with-slash/; do
+for folder in new with-slash/; do
   expect_exit 0 "$PROGRAM" "$example/mapping.json" "$example/export.csv" "$folder"
   diff "$example/expected" "$folder"
 done
@@ -35,13 +34,20 @@ expect_text stderr 'no such file or folder'
 expect_exit 3 "$PROGRAM" "$example/mapping.json" "$example/export.csv" new
 expect_text stderr 'already exists'
 
-# Nor is a link replaced, or a folder that has only someone else's hidden file.
-mkdir busy
+# Nor is a link replaced, a folder that has only someone else's hidden file, or an empty one, however
+# it's named.
+mkdir busy empty
 echo kept > busy/.note
+chmod 2770 empty
+empty_before=$(ls -ldi empty)
 ln -s nowhere link
-for target in busy link; do
+ln -s empty link-to-empty
+for target in busy link empty empty/ link-to-empty empty/. empty/.. .; do
   expect_exit 3 "$PROGRAM" "$example/mapping.json" "$example/export.csv" "$target"
+  expect_text stderr 'already exists'
 done
+test "$(ls -ldi empty)" = "$empty_before"
+test -z "$(ls -A empty)"
 test "$(ls -A busy)" = .note
 test "$(readlink link)" = nowhere
 
