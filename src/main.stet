@@ -24,9 +24,9 @@ claim never uses files except [
   file_trees.TreeWriter.add_file,
 ]
 
-// An earlier run is never replaced, and a saved one is synced.
+// Nothing is ever replaced, and a saved run is synced.
 claim before file_trees.save_tree_with(_, options, _) {
-  not options.replace_target and options.durable
+  not options.replace_target and not options.allow_empty_target and options.durable
 }
 
 const invalid_input: u8 = 1

@@ -1,8 +1,9 @@
 // These tests run the real main on a simulated machine.
 import server/scenarios {
-  CommandResult, check_all_or_nothing, check_concurrent, read_file, run_command, start_command,
-  write_file,
+  CommandResult, check_all_or_nothing, check_concurrent, main_host, read_file, run_command,
+  start_command, write_file,
 }
+import sim
 import ./generated_county { without_last_column }
 
 const sample_mapping: Str = embed "../example/mapping.json"
@@ -97,6 +98,31 @@ test "neither an earlier run nor an input is replaced" with scenarios {
 
     expect read_file("out/results.csv") == expected_results
     expect read_file("export") == sample_export
+  })
+}
+
+test "a folder that someone else makes at any point in a run is left alone" with scenarios {
+  with_tool(() => {
+    last_operation = 80
+    operation = each(1..=last_operation)
+    (result, was_made) = sim.pause_at_file_operation(
+      operation,
+      1m,
+      () => run_command("map export out"),
+      _ => {
+        if read_file("out/results.csv") is not none { return false }
+        main_host().edit_disk(disk => { disk.folders["out"] = true })
+        true
+      },
+    )
+
+    if operation == last_operation { expect was_made is none }  // So no operation was left out.
+    if was_made == true {
+      expect result.exit_code == 3 and result.stderr.contains("already exists")
+      expect read_file("out/results.csv") is none
+    } else {
+      expect result.exit_code == 0
+    }
   })
 }
 
