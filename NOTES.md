@@ -9,9 +9,6 @@ and one voting method. A *unit* is a set of cells that the state gets one figure
 - **Does the state want running totals?** We assume not. A unit's figures are all withheld until it
   is complete, since a partial sum treats the missing sources as zero. The cost is that one late
   mail group holds back the mail figures of every precinct in its unit.
-- **Should an existing empty folder be refused?** It's accepted, and a new folder takes its place,
-  without its group or access list. So one that was set up for an uploader may become unreadable to
-  them. The alternative is to accept only a name that's free.
 - **Must small counts be withheld for ballot secrecy?** SPEC.md gives no threshold, so none are.
 - **What is "the county's total"?** We take it to be the sum of the export's rows for a candidate.
   It isn't compared with a separately published total.
@@ -24,7 +21,7 @@ and one voting method. A *unit* is a set of cells that the state gets one figure
 3. No detail is given up needlessly: cells are combined only where a source forces it.
 4. A unit is complete only when all its sources have reported, and then the state gets its figures.
 5. An unreported count never appears as zero, even in a total whose other counts are reported zeros.
-6. A run's files appear together or not at all, and replace nothing but an empty folder.
+6. A run's files appear together or not at all, and a run never replaces anything.
 7. Without a `reported` column, no unit is complete while one of its sources shows no vote anywhere
    in the export.
 8. A total of received votes in the report is a plain number only when all its counts are reported.

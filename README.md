@@ -9,13 +9,12 @@ estimated or shared out.
 
 That prints `Alder: 5 of 8 units complete, 1,965 votes exported, 449 withheld`, and writes the three
 files that you can see in [example/expected](example/expected). Each run reads a whole export, and
-needs a new or empty folder, so earlier submissions stay on record. An empty one is replaced, so it
-can't be `.`, and it loses its group and access list. To share the files, name a new folder inside
-a shared one.
+needs a new folder, so earlier submissions stay on record. A name that already exists is refused,
+and what's there is untouched. To share the files, name a new folder inside a shared one.
 
 The exit code is 0 if the files were saved, even with incomplete units or a summary that couldn't be
 printed. It's 1 for a mistake in the mapping or the export, 2 for a wrong command line or a file that
-can't be read as UTF-8, and 3 if the folder couldn't be saved.
+can't be read as UTF-8, and 3 if the folder's name is taken or it couldn't be saved.
 
 ## How units are found
 A *source* is one counting group's ballots of one ballot version. It covers the group's methods, in
@@ -93,8 +92,8 @@ that the program accepts:
   Those that gather the counts of a candidate, a party line or a candidate in one unit find an
   unreported one just when there is one.
 - **Saving.** The program writes files only through the library's call that saves a whole folder,
-  and never lets that call replace a folder with anything in it. A run saves only once both inputs
-  are accepted, and prints its summary after that. It returns 0 just when the save succeeded.
+  and never lets that call replace anything. A run saves only once both inputs are accepted, and
+  prints its summary after that. It returns 0 just when the save succeeded.
 
 The proofs start from what Stet's JSON and CSV readers return, and stop at the rows that are given
 to its CSV writer. They don't rule out a panic. These are only tested:

@@ -93,7 +93,7 @@ test "neither an earlier run nor an input is replaced" with scenarios {
     expect run_command("map export out").exit_code == 0
     for target in ["out", "export"] {
       expect run_command("map empty {target}")
-        == refused(3, "{target}: it already exists, and each run needs a new or empty folder")
+        == refused(3, "{target}: it already exists, and each run needs a new folder")
     }
 
     expect read_file("out/results.csv") == expected_results
@@ -103,7 +103,7 @@ test "neither an earlier run nor an input is replaced" with scenarios {
 
 test "a folder that someone else makes at any point in a run is left alone" with scenarios {
   with_tool(() => {
-    last_operation = 80
+    last_operation = 120
     operation = each(1..=last_operation)
     (result, was_made) = sim.pause_at_file_operation(
       operation,
