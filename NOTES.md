@@ -4,14 +4,7 @@ A *source* is one counting group's ballots of one ballot version. A *cell* is on
 and one voting method. A *unit* is a set of cells that the state gets one figure for.
 
 ## Open questions
-- **Which formats do the county and the state really use?** SPEC.md names none, so the program has
-  its own: CSV in and out, and a JSON mapping.
-- **Does the state want running totals?** We assume not. A unit's figures are all withheld until it
-  is complete, since a partial sum treats the missing sources as zero. The cost is that one late
-  mail group holds back the mail figures of every precinct in its unit.
-- **Must small counts be withheld for ballot secrecy?** SPEC.md gives no threshold, so none are.
-- **What is "the county's total"?** We take it to be the sum of the export's rows for a candidate.
-  It isn't compared with a separately published total.
+None.
 
 ## Rules that must always hold
 1. No vote is lost or counted twice: each candidate's exported and withheld votes add up exactly to
@@ -27,6 +20,8 @@ and one voting method. A *unit* is a set of cells that the state gets one figure
 8. A total of received votes in the report is a plain number only when all its counts are reported.
 
 ## Other rules
+- The county's total for a candidate is the sum of the export's rows.
+- No count is withheld just for being small.
 - A source has reported in a contest only when every line of every candidate has, including those
   with no state id. An export that omits its zero rows therefore leaves units incomplete.
 - Votes in a row marked `reported` = `no` are part of the county's total, and are withheld.
