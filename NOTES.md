@@ -1,7 +1,8 @@
 # Notes
 
 A *source* is one counting group's ballots of one ballot version. A *cell* is one state precinct
-and one voting method. A *unit* is a set of cells that the state gets one figure for.
+and one voting method. A *unit* is a set of cells that the state gets one figure for. A *setback* is a
+figure that's lowered or withdrawn since an earlier run.
 
 ## Open questions
 None.
@@ -18,6 +19,10 @@ None.
 7. Without a `reported` column, no unit is complete while one of its sources shows no vote anywhere
    in the export.
 8. A total of received votes in the report is a plain number only when all its counts are reported.
+9. Applying changes.csv to the earlier figures gives exactly this run's figures, and it lists no
+   unchanged one.
+10. With `--since`, no saved run has a setback without a matching reason.
+11. `--since` and `--corrections` never alter results.csv or completeness.csv.
 
 ## Other rules
 - The county's total for a candidate is the sum of the export's rows.
@@ -40,3 +45,12 @@ None.
   lists it. If sources cover it in just some of its precinct's contests, the report lists it with
   the state's contests that lack it.
 - The summary counts a unit once for each contest that the state takes.
+- The sums in "Changes since the earlier run" are of figures for the state, and not of received
+  votes. So they're plain numbers, like the Exported column, even while other units are out.
+- An earlier results.csv is also refused if an id is blank or has a control character, a unit names
+  a cell twice, or its votes don't add up in 64 bits. Its rows aren't checked against the mapping.
+- CR LF, a byte-order mark and empty lines are accepted in an earlier results.csv, as in the export.
+- A correction's contest, precinct or method is blank only if it's empty. Spaces match nothing.
+- A correction that matches a setback is no mistake, even if an earlier line gives the reason, or
+  is the same line. A reason is copied as it's written.
+- A run with an unexplained setback exits with 4 even if its folder's name is taken.
