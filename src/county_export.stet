@@ -3,6 +3,7 @@ part county_export_proof, county_export_terms, county_export_zeros
 
 import csv
 import ./contests { Candidate, Contest, titles_of }
+import ./csv_input { InvalidFile, InvalidRow, cell }
 import ./mapping { Mapping, Source }
 import ./tally { Count, SourceCounts, Votes }
 
@@ -11,9 +12,6 @@ const required_columns: List<Text> = [
 ]
 
 const optional_columns: List<Text> = ["party", "reported"]
-
-pub data InvalidExport { messages: List<Text> }
-data InvalidRow { message: Text }
 
 pub type Export {
   pub readonly by_contest: List<List<SourceCounts>>,  // each in the mapping's order
@@ -30,12 +28,12 @@ pub fn parse(text: Str, county: Mapping) -> Export {
   claim if succeeds { is_export_of(result, text, county) }
 
   if not text.is_empty() and not text.ends_with("\n") {
-    fail InvalidExport {
+    fail InvalidFile {
       messages: ["the last line has no line ending, so its count may have been cut short"],
     }
   }
 
-  read_rows(text, county) catch csv.ParseError(e) { fail InvalidExport { messages: ["{e}"] } }
+  read_rows(text, county) catch csv.ParseError(e) { fail InvalidFile { messages: ["{e}"] } }
 }
 
 fn read_rows(text: Str, county: Mapping) -> Export {
@@ -47,7 +45,6 @@ fn read_rows(text: Str, county: Mapping) -> Export {
   check_columns(rows.names)
   can_confirm_zeros = rows.names.has("reported")
 
-  // One slip in the mapping can spoil thousands of rows, so each message is given once.
   var sheet = Sheet(county), lines_with = Map<Text, List<Size>>()
   while rows.next() {
     invariant after_rows(start, seen.size) is some(reader) and identical(reader, rows)
@@ -59,29 +56,17 @@ fn read_rows(text: Str, county: Mapping) -> Export {
     sheet.enter(rows, county) catch e { lines_with.get_or_insert(e.message, []).push(rows.line) }
   }
 
-  if not lines_with.is_empty() {
-    fail InvalidExport {
-      messages: lines_with.map((message, lines) => "{describe_lines(lines)}: {message}"),
-    }
-  }
+  if not lines_with.is_empty() { fail csv_input.refusal(lines_with) }
 
   prove are_rows_of(seen, text)
   blanked_source_count = if can_confirm_zeros { 0 } else { sheet.blank_unconfirmed_zeros(county) }
   Export { by_contest: take sheet.by_contest, blanked_source_count, rows: proof_only(seen) }
 }
 
-fn describe_lines(lines: [Size]) -> Text {
-  if lines.size == 1 { "line {lines[0]}" } else { "line {lines[0]} and {lines.size - 1} more" }
-}
-
 // An unknown column may be a misspelled `reported`, and skipping that would let its zeros through.
 fn check_columns(columns: [Text]) {
-  absent = required_columns.filter(name => not columns.has(name))
-  unknown =
-    columns.filter(name => not required_columns.has(name) and not optional_columns.has(name))
-  messages = absent.map(name => "there's no column \"{name}\"")
-    + unknown.map(name => "unknown column \"{name}\"")
-  if not messages.is_empty() { fail InvalidExport { messages } }
+  messages = csv_input.column_mistakes(columns, required_columns, optional_columns)
+  if not messages.is_empty() { fail InvalidFile { messages } }
 }
 
 // Tabulators print 0 for what they haven't counted, so an unreported 0 is no count at all.
@@ -179,10 +164,6 @@ fn blank_counts(county: Mapping) -> List<List<SourceCounts>> {
   }
 
   by_contest
-}
-
-fn cell(row: csv.Reader, column: Str) -> Str {
-  row.get(column) else panic("the columns were checked")
 }
 
 fn Sheet.enter(edit self, row: csv.Reader, county: Mapping) {

@@ -1,0 +1,28 @@
+// What the readers of CSV files share, so that they're equally strict.
+import csv
+
+pub data InvalidFile { messages: List<Text> }
+pub data InvalidRow { message: Text }
+
+// For each message, the lines that have that mistake.
+pub type Mistakes = Map<Text, List<Size>>
+
+// One slip can spoil thousands of rows, so each message is given once.
+pub fn refusal(lines_with: Mistakes) -> InvalidFile {
+  InvalidFile { messages: lines_with.map((message, lines) => "{describe_lines(lines)}: {message}") }
+}
+
+fn describe_lines(lines: [Size]) -> Text {
+  if lines.size == 1 { "line {lines[0]}" } else { "line {lines[0]} and {lines.size - 1} more" }
+}
+
+pub fn column_mistakes(columns: [Text], required: [Text], optional: [Text] = []) -> List<Text> {
+  absent = required.filter(name => not columns.has(name))
+  unknown = columns.filter(name => not required.has(name) and not optional.has(name))
+  absent.map(name => "there's no column \"{name}\"")
+    + unknown.map(name => "unknown column \"{name}\"")
+}
+
+pub fn cell(row: csv.Reader, column: Str) -> Str {
+  row.get(column) else panic("the columns were checked")
+}
