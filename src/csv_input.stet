@@ -26,3 +26,32 @@ pub fn column_mistakes(columns: [Text], required: [Text], optional: [Text] = [])
 pub fn cell(row: csv.Reader, column: Str) -> Str {
   row.get(column) else panic("the columns were checked")
 }
+
+// Gives each row to `enter`, and refuses the file if it has any mistake. Each message names a line.
+pub fn read_rows(
+  text: Str,
+  header_mistakes: fn([Text]) -> List<Text>,
+  enter: fn(csv.Reader) fails InvalidRow,
+) {
+  if not text.is_empty() and not text.ends_with("\n") {
+    line = text.count("\n") + 1
+    fail InvalidFile {
+      messages: ["line {line}: there's no line ending, so the file may have been cut short"],
+    }
+  }
+
+  var lines_with: Mistakes = Map()
+  {
+    var rows = csv.named_reader(text, ',')
+    messages = header_mistakes(rows.names).map(message => "line {rows.line}: {message}")
+    if not messages.is_empty() { fail InvalidFile { messages } }
+
+    while rows.next() {
+      enter(rows) catch e { lines_with.get_or_insert(e.message, []).push(rows.line) }
+    }
+  } catch csv.ParseError(e) {
+    fail InvalidFile { messages: ["{e}"] }
+  }
+
+  if not lines_with.is_empty() { fail refusal(lines_with) }
+}

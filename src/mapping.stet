@@ -81,6 +81,15 @@ pub fn Mapping.unit_name(self, cells: [Cell]) -> Text {
   cells.map(cell => "{@precincts[cell.precinct]}:{@methods[cell.method]}").join("+")
 }
 
+// Whether `unit_name` could give this name, under some mapping.
+pub fn is_unit_name(name: Str) -> Bool {
+  cells = name.split('+').list()
+  Set.of(cells).size == cells.size and cells.all(cell => {
+    (precinct, some(method)) = cell.cut(':') else return false
+    CellName.of(precinct) is not none and CellName.of(method) is not none
+  })
+}
+
 pub fn Mapping.source_names(self, ids: [Size]) -> Text {
   ids.map(id => @sources[id].name()).join("; ")
 }

@@ -5,6 +5,10 @@ import ./mapping { Mapping }
 import ./remodel { ContestResult }
 import ./tally { Figure, Unit }
 
+pub const results_columns: List<Text> = [
+  "county", "contest", "unit", "status", "candidate", "votes",
+]
+
 // A row for each candidate in each unit.
 pub fn results_csv(county: Mapping, results: [ContestResult]) -> Text {
   // After the header, each row has a candidate's exact votes in a complete unit, or else a blank.
@@ -25,7 +29,7 @@ pub fn results_csv(county: Mapping, results: [ContestResult]) -> Text {
   }
 
   var out = csv.Writer.for_programs(',', line_ending: :lf)
-  out.write_row(["county", "contest", "unit", "status", "candidate", "votes"])
+  out.write_row(results_columns)
   for races_done, race in results {
     invariant rows_written() == results[..races_done].sum(done => result_row_count(done))
     invariant every done in results[..races_done] {

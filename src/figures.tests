@@ -1,0 +1,108 @@
+const sample_results: Str = embed "../example/expected/results.csv"
+const header = "county,contest,unit,status,candidate,votes\n"
+
+fn problems_in(text: Str) -> List<Text> {
+  _ = parse(text, "Elm") catch e { return e.messages }
+  []
+}
+
+test "a figure is a row with a number, even 0, and they keep the file's order" {
+  rows = `
+    Elm,GOV,P2:poll,complete,stone,0
+    Elm,GOV,P1:poll,partial,stone,
+    Elm,GOV,P3:poll,unreported,stone,
+    Elm,"A, B",P 1:mail+P2:by hand,complete,kim,12
+    `
+  expect parse("{header}{rows}\n", "Elm").into_list() == [
+    (FigureId { contest: "GOV", unit: "P2:poll", candidate: "stone" }, 0),
+    (FigureId { contest: "A, B", unit: "P 1:mail+P2:by hand", candidate: "kim" }, 12),
+  ]
+  expect parse(header, "Elm").is_empty()
+}
+
+test "a byte-order mark, CR LF and an empty line change no figure" {
+  copied = "\u{feff}{sample_results}\n".replace("\n", "\r\n")
+  expect parse(copied, "Alder") == parse(sample_results, "Alder")
+}
+
+test "the header has to be the program's own" {
+  text = each(
+    "",
+    header.replace(",votes", ""),
+    header.replace("votes", "votes,note"),
+    header.replace("county,contest", "contest,county"),
+  )
+  expect problems_in(text) == ["line 1: the header isn't {header.trim()}"]
+}
+
+test "every row that the program couldn't have written is reported, with each message once" {
+  rows = `
+    Oak,GOV,P1:poll,complete,reyes,1
+    Elm,,P1:poll,complete,reyes,1
+    Elm,GOV,P1:poll,unreported, ,
+    Elm,GOV,P1:poll,Complete,reyes,1
+    Elm,GOV,P2:poll,partial,reyes,0
+    Elm,GOV,P3:poll,unreported,reyes,5
+    Oak,GOV,P1:poll,unreported,stone,
+    `
+  expect problems_in("{header}{rows}\n") == [
+    `line 2 and 1 more: the county is "Oak", not "Elm"`,
+    `line 3: "" isn't a state id`,
+    `line 4: " " isn't a state id`,
+    `line 5: unknown status "Complete"`,
+    `line 6: a row that's partial can't have votes`,
+    `line 7: a row that's unreported can't have votes`,
+  ]
+}
+
+test "a unit's name is distinct cells, each with one precinct and one method" {
+  unit = each(
+    "",
+    "P1",
+    "P1:",
+    ":poll",
+    " :poll",
+    "P1:poll:x",
+    "P1:poll+",
+    "+P1:poll",
+    "P1+P2:poll",
+    "P1:poll+P2:poll+P1:poll",
+    "P\t1:poll",
+  )
+  expect problems_in("{header}Elm,GOV,{unit},unreported,reyes,\n")
+    == ["line 2: \"{unit}\" isn't a unit's name"]
+}
+
+test "a complete row has plain digits" {
+  votes = each("", "-1", "+1", "1.5", " 1", "1_000", "9223372036854775808")
+  expect problems_in("{header}Elm,GOV,P1:poll,complete,reyes,{votes}\n")
+    == ["line 2: \"{votes}\" isn't a number of votes"]
+}
+
+test "a repeated row is refused, with a number or without" {
+  rows: List<Text> = ["Elm,GOV,P1:poll,complete,reyes,1\n", "Elm,GOV,P1:poll,partial,reyes,\n"]
+  expect problems_in(header + rows[each(0, 1)] + rows[each(0, 1)])
+    == ["line 3: an earlier row has the same contest, unit and candidate"]
+}
+
+test "a total that would overflow is refused" {
+  rows = "Elm,GOV,P1:poll,complete,reyes,9223372036854775807\nElm,GOV,P2:poll,complete,reyes,1\n"
+  expect problems_in(header + rows) == ["line 3: there are too many votes to add up"]
+}
+
+test "a row that isn't valid CSV, or has no line ending, is refused" {
+  damaged = each(
+    "Elm,GOV,P1:poll,unreported,stone\n",
+    "Elm,GOV,P1:poll,complete,stone,1,234\n",
+    "Elm,\"GOV,P1:poll,complete,stone,1\n",
+    "Elm,GOV,P1:poll,complete,stone,12",
+  )
+  problems = problems_in("{header}Elm,GOV,P1:poll,complete,reyes,1\n{damaged}")
+  expect problems.size == 1 and problems[0].contains("line 3")
+}
+
+test "a damaged file is read or refused by line, and never panics" (position: u16, byte: u8) {
+  var damaged = copy sample_results.replace("Alder", "Elm").bytes
+  damaged[Int(position) % damaged.size] = byte
+  expect problems_in(damaged.utf8_lossy()).all(problem => problem.contains("line "))
+}
