@@ -1,8 +1,11 @@
-// county-results MAPPING EXPORT OUT
+// county-results MAPPING EXPORT OUT [--since FOLDER]
 import cli
 import file_trees
 import io
 import system
+import ./changes { Change }
+import ./comparison { Comparison }
+import ./figures
 import ./mapping
 import ./remodel
 import ./report
@@ -13,9 +16,12 @@ data Options {
   mapping: cli.File,  // JSON that relates the county's groups, ballots and contests to the state's
   export: cli.File,   // the county's vote totals, as CSV
   out: cli.File,      // a new folder for this run's files
+  since: cli.File?,   // an earlier run's folder, to list what has changed in changes.csv
 }
 
-Options is cli.Cli { mapping as "MAPPING", export as "EXPORT", out as "OUT" }
+Options is cli.Cli {
+  mapping as "MAPPING", export as "EXPORT", out as "OUT", since as "--since FOLDER"
+}
 
 // Nothing is written in any way but as a whole new folder.
 claim never uses files except [
@@ -32,11 +38,12 @@ claim before file_trees.save_tree_with(_, options, _) {
 const invalid_input: u8 = 1
 const read_failed: u8 = 2
 const write_failed: u8 = 3
+const unexplained_setback: u8 = 4
 
 data Failure { exit_code: u8, messages: List<Text> }
 
-fn read_text(file: cli.File) -> Text {
-  io.read_text(file.path()) catch e {
+fn read_text(file: Path) -> Text {
+  io.read_text(file) catch e {
     fail Failure { exit_code: read_failed, messages: ["{e.unquoted()}"] }
   }
 }
@@ -81,10 +88,34 @@ fn warn_of_blanked_zeros(source_count: Size) {
   )
 }
 
-fn invalid(file: cli.File, messages: [Text]) -> Failure {
-  Failure {
-    exit_code: invalid_input,
-    messages: messages.map(message => "{file.text()}: {message}"),
+fn invalid(file_name: Str, messages: [Text]) -> Failure {
+  Failure { exit_code: invalid_input, messages: messages.map(message => "{file_name}: {message}") }
+}
+
+fn describe_unexplained(setback: Change) -> Text {
+  was = setback.was else panic("a setback has an earlier figure")
+  what = if setback.now is some(now) {
+    "lowered from {was} to {now}"
+  } else {
+    "withdrawn from {was}"
+  }
+
+  "{setback.id.contest} in {setback.id.unit}, {setback.id.candidate}: {what}, with no reason"
+}
+
+// This run's figures are read from its results.csv, just as the next run will read them.
+fn compare(folder: cli.File, county_name: Str, results_csv: Str) -> Comparison {
+  earlier_text = read_text("{folder.path()}/results.csv")
+  earlier = figures.parse(earlier_text, county_name) catch e {
+    fail invalid("{folder.text().trim_suffix("/")}/results.csv", e.messages)
+  }
+
+  present = figures.parse(results_csv, county_name) catch _ {
+    panic("the program can read what it writes")
+  }
+
+  Comparison(earlier, present) catch e {
+    fail Failure { exit_code: unexplained_setback, messages: e.setbacks.map(describe_unexplained) }
   }
 }
 
@@ -95,21 +126,30 @@ fn run(options: Options) {
   claim before io.write_stdout(_) { save_run returned _ }
   claim if succeeds { file_trees.save_tree_with returned _ }
 
-  mapping_text = read_text(options.mapping)
-  county = mapping.parse(mapping_text) catch e { fail invalid(options.mapping, [e.message]) }
-  export = read_text(options.export)
+  mapping_text = read_text(options.mapping.path())
+  county = mapping.parse(mapping_text) catch e { fail invalid(options.mapping.text(), [e.message]) }
+  export = read_text(options.export.path())
   remodeled = remodel.into_units(export, county) catch e {
-    fail invalid(options.export, e.messages)
+    fail invalid(options.export.text(), e.messages)
   }
 
   results = remodeled.results
-  save_run(options.out, [
-    ("results.csv", state_files.results_csv(county, results)),
+  results_csv = state_files.results_csv(county, results)
+  compared = options.since.map(folder => compare(folder, county.county_name, results_csv))
+  var files: List<(Str, Text)> = [
+    ("results.csv", results_csv),
     ("completeness.csv", state_files.completeness_csv(county, results)),
     ("report.txt", report.full_text(county, results)),
-  ])
+  ]
+  var summary = report.summary(county, results)
+  if compared is some(since) {
+    files.push(("changes.csv", since.changes_csv(county.county_name)))
+    summary.add("\n{report.changes_summary(since)}")
+  }
+
+  save_run(options.out, files)
   if remodeled.blanked_source_count > 0 { warn_of_blanked_zeros(remodeled.blanked_source_count) }
-  print_summary(report.summary(county, results))
+  print_summary(summary)
 }
 
 fn main() -> u8 {

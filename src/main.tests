@@ -281,3 +281,123 @@ test "a local contest isn't shown as final just because the state's units are" w
     ]
   })
 }
+
+// A third county, for comparing runs. Its one mail group can't be divided.
+const one_ballot_mapping = `
+  {"county": "Elm", "precincts": ["P1", "P2"], "methods": ["poll", "mail"],
+    "contests": [
+      {"name": "Governor", "state_id": "GOV", "candidates": [
+        {"name": "Reyes", "state_id": "reyes", "parties": ["DEM", "WFP"]},
+        {"name": "Stone", "state_id": "stone", "parties": ["REP"]},
+        {"name": "Write-in"}]},
+      {"name": "Judge", "state_id": "JDG", "candidates": [{"name": "Kim", "state_id": "kim"}]}],
+    "ballot_versions": [{"name": "A", "precincts": ["P1", "P2"], "contests": ["Governor", "Judge"]}],
+    "counting_groups": [
+      {"name": "Hall", "methods": ["poll"], "precincts": ["P1"]},
+      {"name": "School", "methods": ["poll"], "precincts": ["P2"]},
+      {"name": "Mail", "methods": ["mail"], "precincts": ["P1", "P2"]}]}
+  `
+
+const changes_header = "county,contest,unit,candidate,change,was,now,reason\n"
+
+const sent_results = """
+  county,contest,unit,status,candidate,votes
+  Elm,GOV,P1:poll,complete,reyes,12
+  Elm,GOV,P1:poll,complete,stone,8
+  Elm,GOV,P1:mail+P2:mail,complete,reyes,12
+  Elm,GOV,P1:mail+P2:mail,complete,stone,7
+  Elm,GOV,P2:poll,complete,reyes,21
+  Elm,GOV,P2:poll,complete,stone,0
+  Elm,JDG,P1:poll,complete,kim,15
+  Elm,JDG,P1:mail+P2:mail,complete,kim,9
+  Elm,JDG,P2:poll,complete,kim,18
+
+  """
+
+fn sent_before_school() -> Text {
+  sent_results
+    .replace("P2:poll,complete,reyes,21", "P2:poll,unreported,reyes,")
+    .replace("P2:poll,complete,stone,0", "P2:poll,unreported,stone,")
+    .replace("P2:poll,complete,kim,18", "P2:poll,unreported,kim,")
+}
+
+// The votes of Hall, School and Mail, each in the order of the ballot.
+const with_school: [Str; 3] = ["9,3,8,0,15", "20,1,0,0,18", "11,1,9,0,9"]
+const school_reset: [Str; 3] = ["10,2,8,1,15", "0,0,0,0,0", "11,1,7,0,9"]
+
+fn with_sent(sent: Str, votes_by_group: [Str; 3], scene: fn()) {
+  lines: List<Text> = [
+    "Governor,Reyes,DEM", "Governor,Reyes,WFP", "Governor,Stone,REP", "Governor,Write-in,",
+    "Judge,Kim,",
+  ]
+  var export = "counting_group,ballot_version,contest,candidate,party,votes\n"
+  for id, group in ["Hall", "School", "Mail"] {
+    for at, votes in votes_by_group[id].split(',').list() {
+      export.add("{group},A,{lines[at]},{votes}\n")
+    }
+  }
+
+  scenarios.run(
+    main,
+    autostart: false,
+    files: [("map", one_ballot_mapping), ("export", export), ("sent/results.csv", sent)],
+    scene,
+  )
+}
+
+fn expect_refusal(options: Str, exit_code: Int, messages: [Str]) {
+  stderr = messages.map(message => "county-results: {message}\n").join("")
+  expect run_command("map export out {options}") == CommandResult { exit_code, stderr }
+  expect read_file("out/results.csv") is none
+}
+
+test "a second run lists what's new or raised, and a third lists nothing" with scenarios {
+  with_sent(sent_before_school(), with_school, () => {
+    summary = "Elm: 6 of 6 units complete, 104 votes exported, 0 withheld\n"
+    expect run_command("map export out --since sent") == CommandResult {
+      stdout: "{summary}Since the earlier run: 3 new, 1 raised, 0 lowered, 0 withdrawn\n",
+    }
+
+    expect read_file("out/changes.csv") == changes_header + """
+      Elm,GOV,P1:mail+P2:mail,stone,raised,7,9,
+      Elm,GOV,P2:poll,reyes,new,,21,
+      Elm,GOV,P2:poll,stone,new,,0,
+      Elm,JDG,P2:poll,kim,new,,18,
+
+      """
+
+    expect run_command("map export again --since out") == CommandResult {
+      stdout: "{summary}Since the earlier run: 0 new, 0 raised, 0 lowered, 0 withdrawn\n",
+    }
+
+    expect read_file("again/changes.csv") == changes_header
+  })
+}
+
+test "a setback with no reason is listed, and nothing is written" with scenarios {
+  with_sent(sent_results.replace("kim,15", "kim,1500"), school_reset, () => {
+    expect_refusal("--since sent", 4, [
+      "GOV in P2:poll, reyes: withdrawn from 21, with no reason",
+      "GOV in P2:poll, stone: withdrawn from 0, with no reason",
+      "JDG in P2:poll, kim: withdrawn from 18, with no reason",
+      "JDG in P1:poll, kim: lowered from 1500 to 15, with no reason",
+    ])
+  })
+}
+
+test "an earlier run that's another county's, or can't be read, writes nothing" with scenarios {
+  with_sent(sent_results.replace("Elm", "Oak"), school_reset, () => {
+    expect_refusal("--since sent", 1, [
+      `sent/results.csv: line 2 and 8 more: the county is "Oak", not "Elm"`,
+    ])
+    expect_refusal("--since absent", 2, ["absent/results.csv: no such file or folder"])
+    write_file("sent/results.csv", [u8(0xff), '\n'])
+    expect run_command("map export out --since sent").exit_code == 2
+  })
+}
+
+test "whatever fails, changes.csv appears with the other files or not at all" with scenarios {
+  with_sent(sent_before_school(), with_school, () => {
+    check_all_or_nothing("map export out --since sent")
+  })
+}

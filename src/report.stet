@@ -1,5 +1,7 @@
 // The report for people: where every vote went, and what the state file doesn't show.
 import unicode
+import ./changes { Kind }
+import ./comparison { Comparison }
 import ./mapping { Mapping }
 import ./partition { Cell }
 import ./remodel { ContestResult }
@@ -20,6 +22,14 @@ pub fn summary(county: Mapping, results: [ContestResult]) -> Text {
 
   units = "{complete_count.with_commas()} of {unit_count.with_noun("unit")} complete"
   "{county.county_name}: {units}, {exported.with_noun("vote")} exported, {withheld.with_commas()} withheld"
+}
+
+pub fn changes_summary(compared: Comparison) -> Text {
+  counts = Kind.all.map(kind => {
+    "{compared.changes.count(change => change.kind() == kind).with_commas()} {kind.name}"
+  })
+
+  "Since the earlier run: {counts.join(", ")}"
 }
 
 pub fn full_text(county: Mapping, results: [ContestResult]) -> Text {
