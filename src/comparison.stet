@@ -5,15 +5,19 @@ import ./figures { Figures }
 import ./tally { Votes }
 
 // The writers take nothing but this, and no other module can make or change one.
-pub type Comparison { pub readonly changes: List<Change> }
+pub type Comparison {
+  pub readonly earlier: Figures,
+  pub readonly present: Figures,
+  pub readonly changes: List<Change>,
+}
 
 pub data Unexplained { setbacks: List<Change> }
 
-pub fn Comparison.new(earlier: Figures, present: Figures) -> Comparison {
+pub fn Comparison.new(take earlier: Figures, take present: Figures) -> Comparison {
   found = changes.between(earlier, present)
   setbacks = found.filter(change => change.is_setback())
   if not setbacks.is_empty() { fail Unexplained { setbacks } }
-  Comparison { changes: found }
+  Comparison { earlier, present, changes: found }
 }
 
 // A row for each change.

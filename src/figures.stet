@@ -9,8 +9,21 @@ import ./tally { Status, Votes }
 // The state's names for a figure. They're all that two runs are matched by.
 pub data FigureId { contest: Text, unit: Text, candidate: Text }
 
+pub data CandidateId { contest: Text, candidate: Text }
+
+pub fn FigureId.candidate_id(self) -> CandidateId {
+  CandidateId { contest: @contest, candidate: @candidate }
+}
+
 // The rows that have a number, in the file's order.
 pub type Figures = Map<FigureId, Votes>
+
+// A candidate with no figure has no sum.
+pub fn sums_by_candidate(figures: Figures) -> Map<CandidateId, Int> {
+  var sums = Map<CandidateId, Int>()
+  for id, votes in figures { sums.get_or_insert(id.candidate_id(), 0) += votes }
+  sums
+}
 
 // Refuses a file that the program couldn't have written for this county. The mapping may have
 // changed since then, so nothing else in the file has to agree with it.

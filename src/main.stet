@@ -139,7 +139,7 @@ fn run(options: Options) {
   var files: List<(Str, Text)> = [
     ("results.csv", results_csv),
     ("completeness.csv", state_files.completeness_csv(county, results)),
-    ("report.txt", report.full_text(county, results)),
+    ("report.txt", report.full_text(county, results, compared)),
   ]
   var summary = report.summary(county, results)
   if compared is some(since) {

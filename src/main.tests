@@ -351,6 +351,11 @@ fn expect_refusal(options: Str, exit_code: Int, messages: [Str]) {
   expect read_file("out/results.csv") is none
 }
 
+fn changes_section(folder: Str) -> Text {
+  text = read_file("{folder}/report.txt") else panic("the run succeeded")
+  text.cut_text("\n\nChanges since the earlier run\n").1 else panic("the report has that section")
+}
+
 test "a second run lists what's new or raised, and a third lists nothing" with scenarios {
   with_sent(sent_before_school(), with_school, () => {
     summary = "Elm: 6 of 6 units complete, 104 votes exported, 0 withheld\n"
@@ -366,11 +371,15 @@ test "a second run lists what's new or raised, and a third lists nothing" with s
 
       """
 
+    expect changes_section("out").lines()
+      == ["  GOV  reyes  24  45", "  GOV  stone  15  17", "  JDG  kim    24  42"]
+
     expect run_command("map export again --since out") == CommandResult {
       stdout: "{summary}Since the earlier run: 0 new, 0 raised, 0 lowered, 0 withdrawn\n",
     }
 
     expect read_file("again/changes.csv") == changes_header
+    expect changes_section("again") == "  none\n"
   })
 }
 

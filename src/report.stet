@@ -2,6 +2,7 @@
 import unicode
 import ./changes { Kind }
 import ./comparison { Comparison }
+import ./figures { CandidateId, sums_by_candidate }
 import ./mapping { Mapping }
 import ./partition { Cell }
 import ./remodel { ContestResult }
@@ -32,8 +33,8 @@ pub fn changes_summary(compared: Comparison) -> Text {
   "Since the earlier run: {counts.join(", ")}"
 }
 
-pub fn full_text(county: Mapping, results: [ContestResult]) -> Text {
-  [
+pub fn full_text(county: Mapping, results: [ContestResult], compared: Comparison? = none) -> Text {
+  var sections: List<Text> = [
     "{summary(county, results)}\n",
     section("Votes received so far", reconciliation(results)),
     section(
@@ -55,7 +56,12 @@ pub fn full_text(county: Mapping, results: [ContestResult]) -> Text {
       "Left out: precincts and methods that no source covers",
       uncovered_cells(county, results),
     ),
-  ].join("\n")
+  ]
+  if compared is some(since) {
+    sections.push(section("Changes since the earlier run", changed_candidates(county, since)))
+  }
+
+  sections.join("\n")
 }
 
 fn section(title: Str, body: Str) -> Text {
@@ -296,6 +302,31 @@ fn cells_in_no_unit(county: Mapping, race: ContestResult) -> List<Cell> {
 fn cells_of(county: Mapping, precinct: Size) -> List<Cell> {
   List.filled_by(county.methods.size, method => Cell { precinct, method })
 }
+
+fn changed_candidates(county: Mapping, compared: Comparison) -> Text {
+  changed = Set.of(compared.changes.map(change => change.id.candidate_id()))
+  was = sums_by_candidate(compared.earlier)
+  now = sums_by_candidate(compared.present)
+
+  // Those that the mapping no longer has come last.
+  in_order = Set.of(state_candidates(county) + was.keys()).keys()
+  var rows = List<List<Text>>()
+  for id in in_order {
+    if not changed.has(id) { continue }
+    rows.push([id.contest, id.candidate, sum_text(was.get(id)), sum_text(now.get(id))])
+  }
+
+  unicode.format_table(rows, [:left, :left, :right, :right])
+}
+
+fn state_candidates(county: Mapping) -> List<CandidateId> {
+  county.contests.flat_map(contest => contest.candidates.filter_map(candidate => CandidateId {
+    contest: try contest.state_id,
+    candidate: try candidate.state_id,
+  }))
+}
+
+fn sum_text(sum: Int?) -> Text { sum?.with_commas() else "none" }
 
 // The terms that the claims use.
 

@@ -78,3 +78,20 @@ test "a cell that one contest lacks is listed, even if a shorter ballot covers i
     .replace(`"counting_groups": [`, `"counting_groups": [` + overseas)
   expect report_on("", text).cut_text("no source covers\n").1 == "  P2:mail\n    in: Assembly 7\n"
 }
+
+fn figures_in(rows: Str) -> figures.Figures {
+  figures.parse("county,contest,unit,status,candidate,votes\n{rows}\n", "Alder")
+}
+
+test "a changed candidate's sums have all their figures, and a sum of no figures isn't 0" {
+  earlier = """
+    Alder,AD7,P1:poll,complete,okafor,1000
+    Alder,AD7,P2:poll,complete,okafor,200
+    Alder,GOV,P1:poll,complete,stone,7
+    Alder,GOV,P1:poll,unreported,reyes,
+    """
+  present = earlier.replace("200", "234").replace("unreported,reyes,", "complete,reyes,0")
+  compared = Comparison(figures_in(earlier), figures_in(present))
+  expect changed_candidates(mapping.parse(sample_mapping), compared).lines()
+    == ["GOV  reyes    none      0", "AD7  okafor  1,200  1,234"]
+}
