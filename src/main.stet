@@ -1,10 +1,11 @@
-// county-results MAPPING EXPORT OUT [--since FOLDER]
+// county-results MAPPING EXPORT OUT [--since FOLDER [--corrections FILE]]
 import cli
 import file_trees
 import io
 import system
 import ./changes { Change }
 import ./comparison { Comparison }
+import ./corrections { Correction }
 import ./figures
 import ./mapping
 import ./remodel
@@ -14,13 +15,18 @@ import ./state_files
 // Remodels a county's vote totals into the state's precincts, contests and voting methods.
 data Options {
   mapping: cli.File,  // JSON that relates the county's groups, ballots and contests to the state's
-  export: cli.File,   // the county's vote totals, as CSV
-  out: cli.File,      // a new folder for this run's files
-  since: cli.File?,   // an earlier run's folder, to list what has changed in changes.csv
-}
+  export: cli.File,  // the county's vote totals, as CSV
+  out: cli.File,  // a new folder for this run's files
+  since: cli.File?,  // an earlier run's folder, to list what has changed in changes.csv
+  corrections: cli.File?,  // CSV that gives the reasons for lowered and withdrawn figures
+} where corrections is none or since is not none, "--corrections needs --since"
 
 Options is cli.Cli {
-  mapping as "MAPPING", export as "EXPORT", out as "OUT", since as "--since FOLDER"
+  mapping as "MAPPING",
+  export as "EXPORT",
+  out as "OUT",
+  since as "--since FOLDER",
+  corrections as "--corrections FILE"
 }
 
 // Nothing is written in any way but as a whole new folder.
@@ -103,8 +109,18 @@ fn describe_unexplained(setback: Change) -> Text {
   "{setback.id.contest} in {setback.id.unit}, {setback.id.candidate}: {what}, with no reason"
 }
 
+fn read_corrections(file: cli.File) -> List<Correction> {
+  text = read_text(file.path())
+  corrections.parse(text) catch e { fail invalid(file.text(), e.messages) }
+}
+
 // This run's figures are read from its results.csv, just as the next run will read them.
-fn compare(folder: cli.File, county_name: Str, results_csv: Str) -> Comparison {
+fn compare(
+  folder: cli.File,
+  corrections_file: cli.File?,
+  county_name: Str,
+  results_csv: Str,
+) -> Comparison {
   earlier_text = read_text("{folder.path()}/results.csv")
   earlier = figures.parse(earlier_text, county_name) catch e {
     fail invalid("{folder.text().trim_suffix("/")}/results.csv", e.messages)
@@ -114,8 +130,20 @@ fn compare(folder: cli.File, county_name: Str, results_csv: Str) -> Comparison {
     panic("the program can read what it writes")
   }
 
-  Comparison(earlier, present) catch e {
-    fail Failure { exit_code: unexplained_setback, messages: e.setbacks.map(describe_unexplained) }
+  given = corrections_file.map(file => read_corrections(file)) else []
+  Comparison(earlier, present, given) catch refusal {
+    fail match refusal {
+      :unused(unused) => invalid(
+        corrections_file?.text() else panic("those lines came from a file"),
+        unused.map(
+          correction => "line {correction.line}: it matches no lowered or withdrawn figure"
+        ),
+      )
+      :unexplained(setbacks) => Failure {
+        exit_code: unexplained_setback,
+        messages: setbacks.map(describe_unexplained),
+      }
+    }
   }
 }
 
@@ -135,7 +163,9 @@ fn run(options: Options) {
 
   results = remodeled.results
   results_csv = state_files.results_csv(county, results)
-  compared = options.since.map(folder => compare(folder, county.county_name, results_csv))
+  compared = options.since.map(
+    folder => compare(folder, options.corrections, county.county_name, results_csv)
+  )
   var files: List<(Str, Text)> = [
     ("results.csv", results_csv),
     ("completeness.csv", state_files.completeness_csv(county, results)),

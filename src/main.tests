@@ -410,3 +410,101 @@ test "whatever fails, changes.csv appears with the other files or not at all" wi
     check_all_or_nothing("map export out --since sent")
   })
 }
+
+const with_corrections = "--since sent --corrections why.csv"
+
+fn write_corrections(rows: Str) {
+  write_file("why.csv", "contest,precinct,method,reason\n{rows}")
+}
+
+test "one line explains a source's withdrawn figures in every contest" with scenarios {
+  with_sent(sent_results, school_reset, () => {
+    write_corrections(",P2,poll,Card reloaded\n")
+    expect run_command("map export out {with_corrections}") == CommandResult {
+      stdout: "Elm: 4 of 6 units complete, 63 votes exported, 1 withheld\n"
+        + "Since the earlier run: 0 new, 0 raised, 0 lowered, 3 withdrawn\n",
+      stderr: zeros_warning("1 source"),
+    }
+
+    expect read_file("out/changes.csv") == changes_header + """
+      Elm,GOV,P2:poll,reyes,withdrawn,21,,Card reloaded
+      Elm,GOV,P2:poll,stone,withdrawn,0,,Card reloaded
+      Elm,JDG,P2:poll,kim,withdrawn,18,,Card reloaded
+
+      """
+  })
+}
+
+test "a reason for one setback doesn't let another through" with scenarios {
+  with_sent(sent_results, ["10,2,6,1,15", "20,1,0,0,18", "11,1,7,0,8"], () => {
+    write_corrections(",P1,poll,Hand recount\n")
+    expect_refusal(with_corrections, 4, [
+      "JDG in P1:mail+P2:mail, kim: lowered from 9 to 8, with no reason",
+    ])
+  })
+}
+
+test "when a mapping joins two units, the old ones are withdrawn" with scenarios {
+  apart = """
+    county,contest,unit,status,candidate,votes
+    Elm,GOV,P1:poll,complete,reyes,12
+    Elm,GOV,P1:poll,complete,stone,8
+    Elm,GOV,P1:mail,complete,reyes,6
+    Elm,GOV,P1:mail,complete,stone,4
+    Elm,GOV,P2:poll,complete,reyes,21
+    Elm,GOV,P2:poll,complete,stone,0
+    Elm,GOV,P2:mail,complete,reyes,6
+    Elm,GOV,P2:mail,complete,stone,3
+    Elm,JDG,P1:poll,complete,kim,15
+    Elm,JDG,P1:mail,complete,kim,7
+    Elm,JDG,P2:poll,complete,kim,18
+    Elm,JDG,P2:mail,complete,kim,2
+
+    """
+  with_sent(apart, ["10,2,6,1,17", "20,1,0,0,18", "11,1,7,0,9"], () => {
+    write_corrections("GOV,P1,poll,Hand recount\n,,mail,\"Mixed, so counted together\"\n")
+    expect run_command("map export out {with_corrections}") == CommandResult {
+      stdout: "Elm: 6 of 6 units complete, 102 votes exported, 1 withheld\n"
+        + "Since the earlier run: 3 new, 1 raised, 1 lowered, 6 withdrawn\n",
+    }
+
+    expect read_file("out/changes.csv") == changes_header + """
+      Elm,GOV,P1:mail,reyes,withdrawn,6,,"Mixed, so counted together"
+      Elm,GOV,P1:mail,stone,withdrawn,4,,"Mixed, so counted together"
+      Elm,GOV,P2:mail,reyes,withdrawn,6,,"Mixed, so counted together"
+      Elm,GOV,P2:mail,stone,withdrawn,3,,"Mixed, so counted together"
+      Elm,JDG,P1:mail,kim,withdrawn,7,,"Mixed, so counted together"
+      Elm,JDG,P2:mail,kim,withdrawn,2,,"Mixed, so counted together"
+      Elm,GOV,P1:poll,stone,lowered,8,6,Hand recount
+      Elm,GOV,P1:mail+P2:mail,reyes,new,,12,
+      Elm,GOV,P1:mail+P2:mail,stone,new,,7,
+      Elm,JDG,P1:poll,kim,raised,15,17,
+      Elm,JDG,P1:mail+P2:mail,kim,new,,9,
+
+      """
+  })
+}
+
+test "a mistake in the corrections is refused, and outranks a setback" with scenarios {
+  with_sent(sent_results, ["10,2,8,1,17", "20,1,0,0,18", "11,1,7,0,8"], () => {
+    unused = "it matches no lowered or withdrawn figure"
+    write_corrections("JDG,P2,mail,Ballot rejected\nJDG,P1,poll,Hand recount\n")
+    expect_refusal(with_corrections, 1, ["why.csv: line 3: {unused}"])
+    write_corrections("GOV,,,Stale\n,P2,poll,Stale\n")
+    expect_refusal(with_corrections, 1, ["why.csv: line 2: {unused}", "why.csv: line 3: {unused}"])
+    write_corrections("JDG,P2,mail, \n")
+    expect_refusal(with_corrections, 1, ["why.csv: line 2: the reason is blank"])
+  })
+}
+
+test "corrections need an earlier run, and a file that can be read" with scenarios {
+  with_sent(sent_results, school_reset, () => {
+    expect_refusal(with_corrections, 2, ["why.csv: no such file or folder"])
+    write_corrections("")
+    result = run_command("map export out --corrections why.csv")
+    expect result.exit_code == 2 and result.stderr.contains("--corrections needs --since")
+    write_file("why.csv", [u8(0xff), '\n'])
+    expect run_command("map export out {with_corrections}").exit_code == 2
+    expect read_file("out/results.csv") is none
+  })
+}

@@ -1,3 +1,5 @@
+import ./corrections
+
 const sample_mapping: Str = embed "../example/mapping.json"
 const header = "counting_group,ballot_version,contest,candidate,party,votes,reported\n"
 
@@ -91,7 +93,25 @@ test "a changed candidate's sums have all their figures, and a sum of no figures
     Alder,GOV,P1:poll,unreported,reyes,
     """
   present = earlier.replace("200", "234").replace("unreported,reyes,", "complete,reyes,0")
-  compared = Comparison(figures_in(earlier), figures_in(present))
+  compared = Comparison(figures_in(earlier), figures_in(present), [])
   expect changed_candidates(mapping.parse(sample_mapping), compared).lines()
     == ["GOV  reyes    none      0", "AD7  okafor  1,200  1,234"]
+}
+
+test "ids that the mapping lacks come last, in the earlier file's order" {
+  earlier = """
+    Alder,SEN,P1:poll,complete,young,1
+    Alder,AD7,P1:poll,complete,okafor,2
+    Alder,GOV,P1:poll,complete,adams,0
+    Alder,GOV,P1:poll,complete,stone,4
+    """
+  given = corrections.parse("contest,precinct,method,reason\n,,,Ids mended\n")
+  compared =
+    Comparison(figures_in(earlier), figures_in("Alder,GOV,P1:mail,complete,stone,4"), given)
+  expect changed_candidates(mapping.parse(sample_mapping), compared).lines() == [
+    "GOV  stone   4     4",
+    "AD7  okafor  2  none",
+    "SEN  young   1  none",
+    "GOV  adams   0  none",
+  ]
 }
