@@ -1,10 +1,12 @@
 // These tests run the real main on a simulated machine.
+import random
 import server/scenarios {
   CommandResult, check_all_or_nothing, check_concurrent, main_host, read_file, run_command,
   start_command, write_file,
 }
 import sim
-import ./generated_county { without_last_column }
+import ./comparison_model
+import ./generated_county { County, without_last_column }
 
 const sample_mapping: Str = embed "../example/mapping.json"
 const sample_export: Str = embed "../example/export.csv"
@@ -351,8 +353,10 @@ fn expect_refusal(options: Str, exit_code: Int, messages: [Str]) {
   expect read_file("out/results.csv") is none
 }
 
+fn saved_text(path: Str) -> Text { read_file(path) else panic("the run succeeded") }
+
 fn changes_section(folder: Str) -> Text {
-  text = read_file("{folder}/report.txt") else panic("the run succeeded")
+  text = saved_text("{folder}/report.txt")
   text.cut_text("\n\nChanges since the earlier run\n").1 else panic("the report has that section")
 }
 
@@ -506,5 +510,47 @@ test "corrections need an earlier run, and a file that can be read" with scenari
     write_file("why.csv", [u8(0xff), '\n'])
     expect run_command("map export out {with_corrections}").exit_code == 2
     expect read_file("out/results.csv") is none
+  })
+}
+
+// Saves a run without the options, and leaves its inputs in place.
+fn run_county(county: County, seed: u32, folder: Str) -> CommandResult {
+  var rng = random.new(seed)
+  write_file("map", county.mapping_json())
+  write_file("export", generated_county.export_of(county.totals(edit rng), edit rng))
+  run_command("map export {folder}")
+}
+
+test "a comparison matches the model, and alters no other file" (
+  county: County,
+  remapped: County?,
+  seeds: [u32; 3],
+) with scenarios {
+  with_tool(() => {
+    _ = run_county(remapped else county, seeds[0], "sent")
+    plain = run_county(county, seeds[1], "plain")
+    (earlier, present) = (saved_text("sent/results.csv"), saved_text("plain/results.csv"))
+    var rng = random.new(seeds[2])
+    lines = comparison_model.random_lines(earlier, present, edit rng)
+    write_file("why.csv", comparison_model.corrections_csv(lines))
+
+    result = run_command("map export out {with_corrections}")
+    match comparison_model.outcome(county, earlier, present, lines) {
+      :refused(exit_code, message_count) => {
+        expect result.exit_code == exit_code and result.stderr.lines().size == message_count
+        expect result.stdout == "" and read_file("out/results.csv") is none
+      }
+      :saved(changes_csv, summary, report_rows) => {
+        expect result == CommandResult { stdout: "{plain.stdout}{summary}\n" }
+        expect read_file("out/changes.csv") == changes_csv
+        expect changes_section("out").lines().map(line => line.words().list().join(" "))
+          == report_rows
+        expect read_file("out/results.csv") == present
+        expect read_file("out/completeness.csv") == saved_text("plain/completeness.csv")
+        expect saved_text("out/report.txt").starts_with(saved_text("plain/report.txt"))
+      }
+    }
+
+    expect read_file("plain/changes.csv") is none
   })
 }
