@@ -52,3 +52,20 @@ grep -q '^Large: 400,040 of 400,040 units complete, .* 0 withheld$' summary
 awk -F, 'NR > 1 { total[$2 " " $5] += $6 } END { for (key in total) print key, total[key] }' \
   out/results.csv | sort > state-totals
 sort county-totals | diff - state-totals
+
+# The worst second run: every count falls, and each precinct has a correction in each contest.
+awk -F, -v OFS=, 'NR > 1 { $6 = int($6 / 2) } { print }' export.csv > halved.csv
+awk 'BEGIN {
+  print "contest,precinct,method,reason"
+  for (k = 1; k <= 40; k++) for (p = 1; p <= 5000; p++) print "K" k ",P" p ",,Recount of P" p
+}' > corrections.csv
+"$PROGRAM" mapping.json halved.csv lowered --since out --corrections corrections.csv > summary
+
+# Both runs have the same rows, so the changes can be worked out line by line.
+paste -d, out/results.csv lowered/results.csv | awk -F, -v OFS=, 'NR > 1 && $6 != $12 {
+  print $1, $2, $3, $5, "lowered", $6, $12, "Recount of " substr($3, 1, index($3, ":") - 1)
+}' > expected-changes
+tail -n +2 lowered/changes.csv | cmp - expected-changes
+lowered=$(($(wc -l < expected-changes)))
+test "$lowered" -gt 790000
+tr -d , < summary | grep -qx "Since the earlier run: 0 new 0 raised $lowered lowered 0 withdrawn"
