@@ -13,8 +13,41 @@ needs a new folder, so earlier submissions stay on record. A name that already e
 and what's there is untouched. To share the files, name a new folder inside a shared one.
 
 The exit code is 0 if the files were saved, even with incomplete units or a summary that couldn't be
-printed. It's 1 for a mistake in the mapping or the export, 2 for a wrong command line or a file that
-can't be read as UTF-8, and 3 if the folder's name is taken or it couldn't be saved.
+printed. It's 1 for a mistake in an input file, 2 for a wrong command line or a file that can't be
+read as UTF-8, 3 if the folder's name is taken or it couldn't be saved, and 4 if a figure was lowered
+or withdrawn with no reason.
+
+## A second run
+`--since` names an earlier run, and compares this run with its results.csv. **The program can't know
+which run was really sent,** so name the last one that the state received.
+
+In this later export, the School has reported, and a recount has taken two votes from Reyes:
+
+    tmp/main example/mapping.json example/second-run/export.csv tmp/run-2 --since tmp/run-1
+
+A lowered or withdrawn figure is a *setback*, and needs a reason. So that exits with 4, writes
+nothing, and says `GOV in P1:poll, reyes: lowered from 225 to 223, with no reason`. Give the reasons
+in a CSV file:
+
+    contest,precinct,method,reason
+    GOV,P1,poll,Hand recount
+
+Run it again with `--corrections example/second-run/corrections.csv`, and it prints:
+
+    Alder: 7 of 8 units complete, 2,633 votes exported, 449 withheld
+    Since the earlier run: 3 new, 0 raised, 1 lowered, 0 withdrawn
+
+The folder then also has [changes.csv](example/second-run/expected-changes.csv), and report.txt ends
+with each changed candidate's earlier and present sums.
+
+- A *figure* is a row of results.csv with a number, even 0. Figures match by their exact contest,
+  unit and candidate. So if a mapping joins two units, theirs are withdrawn and the joined one's are
+  new.
+- A correction matches a setback if it names its contest's state id, and the precinct and method of
+  one cell in its unit. A blank matches any, and the first matching line gives the reason.
+- A correction with a blank reason, or that matches no setback, is a mistake, so last night's file
+  can't linger. So is an earlier results.csv that the program couldn't have written for this county.
+  These exit with 1, even if a setback has no reason too.
 
 ## How units are found
 A *source* is one counting group's ballots of one ballot version. It covers the group's methods, in
@@ -57,6 +90,9 @@ listed, and nothing is written.
   until the unit is complete.
 - **completeness.csv** says whether each unit is `complete`, `partial` or `unreported`, and which
   sources it's waiting for.
+- **changes.csv** is saved only with `--since`. It has a row for each figure that's `new`, `raised`,
+  `lowered` or `withdrawn`, with the withdrawn ones first. `was` or `now` is blank where there's no
+  figure, and only a setback has a `reason`.
 - **report.txt** sets each candidate's county total beside the exported and withheld votes, and
   lists the distinctions that were lost and the figures that were withheld. Its totals are the votes
   received so far. One is `unreported` if none of its counts has arrived, and otherwise ends in

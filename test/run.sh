@@ -25,6 +25,16 @@ for folder in new with-slash/; do
   diff "$example/expected" "$folder"
 done
 
+# The second run in README.md.
+second=$example/second-run
+run_since() { "$PROGRAM" "$example/mapping.json" "$second/export.csv" second --since "$@"; }
+expect_exit 4 run_since new
+expect_text stderr 'GOV in P1:poll, reyes: lowered from 225 to 223, with no reason'
+test ! -e second
+expect_exit 0 run_since new/ --corrections "$second/corrections.csv"
+expect_text stdout 'Since the earlier run: 3 new, 0 raised, 1 lowered, 0 withdrawn'
+diff "$second/expected-changes.csv" second/changes.csv
+
 expect_exit 1 "$PROGRAM" "$example/export.csv" "$example/mapping.json" swapped
 test ! -e swapped
 

@@ -1,0 +1,2 @@
+contest,precinct,method,reason
+GOV,P1,poll,Hand recount
