@@ -1,5 +1,5 @@
 // Reads the reasons that the county gives for its setbacks, and finds each setback's.
-import ./changes { Change }
+import ./changes { Change, loses_ground }
 import ./csv_input { InvalidRow, cell }
 import ./figures { FigureId }
 
@@ -39,14 +39,30 @@ pub data Explanation {
 
 // There may be a line for every precinct, so a setback's lines are looked up, not searched for.
 pub fn explain(changes: [Change], corrections: [Correction]) -> Explanation {
+  claim are_reasons_for(result.reasons, changes, corrections)
+  claim every correction: Correction {
+    result.unused.has(correction)
+      == (corrections.has(correction) and not is_used(correction.scope, changes))
+  }
+
   first_with = index_scopes(corrections)
   var reasons = List<Reason?>(), used = Set<Scope>()
-  for change in changes {
+  for at, change in changes {
+    invariant are_reasons_for(reasons, changes[..at], corrections)
+    invariant every scope: Scope {
+      used.has(scope) == (first_with.has(scope) and is_used(scope, changes[..at]))
+    }
+
     scopes = if change.is_setback() { scopes_of(change.id) } else { [] }
     matching = scopes.filter(scope => first_with.has(scope))
     used.extend(matching)
+    prove every scope: Scope {
+      matching.has(scope) == (first_with.has(scope) and matches(scope, change))
+    }
+
     first = matching.map(scope => first_with[scope]).min()
-    reasons.push(first.map(at => corrections[at].reason))
+    prove first == corrections.find_where(correction => matches(correction.scope, change))
+    reasons.push(first.map(position => corrections[position].reason))
   }
 
   Explanation { reasons, unused: corrections.filter(correction => not used.has(correction.scope)) }
@@ -54,6 +70,11 @@ pub fn explain(changes: [Change], corrections: [Correction]) -> Explanation {
 
 // For each scope, the position of the first correction that has it.
 fn index_scopes(corrections: [Correction]) -> Map<Scope, Size> {
+  claim every scope, at in result { at < corrections.size and corrections[at].scope == scope }
+  claim every at, correction in corrections {
+    result.get(correction.scope) is some(first) and first <= at
+  }
+
   var first_with = Map<Scope, Size>()
   for at, correction in corrections { _ = first_with.get_or_insert(correction.scope, at) }
   first_with
@@ -61,6 +82,8 @@ fn index_scopes(corrections: [Correction]) -> Map<Scope, Size> {
 
 // Every scope that matches this figure.
 fn scopes_of(id: FigureId) -> List<Scope> {
+  claim every scope: Scope { result.has(scope) == covers(scope, id) }
+
   id.unit.split('+').list().flat_map(name => {
     (precinct, some(method)) = name.cut(':') else panic("the unit's name was checked")
     cell_scopes(id.contest, precinct, method) + cell_scopes("", precinct, method)
@@ -74,4 +97,40 @@ fn cell_scopes(contest: Str, precinct: Str, method: Str) -> List<Scope> {
     Scope { contest, precinct: "", method },
     Scope { contest, precinct: "", method: "" },
   ]
+}
+
+// The terms that the claims use.
+
+// Whether the scope names the figure's contest, and the precinct and method of one cell in its
+// unit.
+pub spec fn covers(scope: Scope, id: FigureId) -> Bool {
+  opaque
+  allows(scope.contest, id.contest) and any name in id.unit.split('+').remaining() {
+    name.cut(':') is (precinct, some(method))
+      and allows(scope.precinct, precinct)
+      and allows(scope.method, method)
+  }
+}
+
+spec fn allows(field: [u8], name: [u8]) -> Bool { field.is_empty() or field == name }
+
+pub spec fn matches(scope: Scope, change: Change) -> Bool {
+  loses_ground(change) and covers(scope, change.id)
+}
+
+pub spec fn is_used(scope: Scope, changes: [Change]) -> Bool {
+  any change in changes { matches(scope, change) }
+}
+
+pub spec fn are_reasons_for(
+  reasons: [Reason?],
+  changes: [Change],
+  corrections: [Correction],
+) -> Bool {
+  reasons.size == changes.size
+    and every at, reason in reasons { is_reason_for(reason, changes[at], corrections) }
+}
+
+pub spec fn is_reason_for(reason: Reason?, change: Change, corrections: [Correction]) -> Bool {
+  reason == corrections.first_where(correction => matches(correction.scope, change))?.reason
 }
