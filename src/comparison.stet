@@ -2,7 +2,7 @@
 import csv
 import ./changes { Change }
 import ./corrections { Correction, Reason }
-import ./figures { Figures }
+import ./figures { FigureId, Figures }
 import ./tally { Votes }
 
 // The writers take nothing but this, and no other module can make or change one.
@@ -11,7 +11,13 @@ pub type Comparison {
   pub readonly present: Figures,
   pub readonly changes: List<Change>,
   reasons: List<Reason?>,  // by change
+  pub readonly given: ProofOnly<List<Correction>>,
 }
+  claim changes.are_differences(@changes, @earlier, @present)
+  claim corrections.are_reasons_for(@reasons, @changes, @given)
+
+  // No figure that the state has can shrink or vanish, unless a correction is about it.
+  claim excuses_every_loss(@given, @earlier, @present)
 
 pub type Refusal = unused(List<Correction>) | unexplained(List<Change>)
 
@@ -20,24 +26,68 @@ pub fn Comparison.new(
   take present: Figures,
   given: [Correction],
 ) -> Comparison {
+  claim if succeeds {
+    identical(result.earlier, old earlier)
+      and identical(result.present, old present)
+      and result.given == given
+  }
+
+  // A run is stopped just when a line matches no setback, or else a setback matches no line.
+  spec are_all_used = excuses_only_losses(given, old earlier, old present)
+  claim (fails Refusal.unused(_)) == not are_all_used
+  claim succeeds == (are_all_used and excuses_every_loss(given, old earlier, old present))
+
   found = changes.between(earlier, present)
+  prove every id, was in earlier {
+    is_kept(id, was, present)
+      or any change in found { change.id == id and changes.loses_ground(change) }
+  }
+
+  prove every scope: corrections.Scope {
+    corrections.is_used(scope, found) == any id, was in earlier {
+      not is_kept(id, was, present) and corrections.covers(scope, id)
+    }
+  }
+
   explained = corrections.explain(found, given)
-  if not explained.unused.is_empty() { fail Refusal.unused(explained.unused) }
+  if not explained.unused.is_empty() {
+    prove explained.unused.has(explained.unused[0])
+    fail Refusal.unused(explained.unused)
+  }
 
   var unexplained = List<Change>()
   for at, change in found {
+    invariant unexplained.is_empty() == every done in 0..at {
+      not changes.loses_ground(found[done]) or explained.reasons[done] is not none
+    }
+
     if change.is_setback() and explained.reasons[at] is none { unexplained.push(change) }
   }
 
   if not unexplained.is_empty() { fail Refusal.unexplained(unexplained) }
-  Comparison { earlier, present, changes: found, reasons: explained.reasons }
+  Comparison {
+    earlier,
+    present,
+    changes: found,
+    reasons: explained.reasons,
+    given: proof_only(given),
+  }
 }
 
 // A row for each change.
 pub fn Comparison.changes_csv(self, county_name: Str) -> Text {
+  // After the header, the rows are the changes, each once and in order.
+  claim before csv.Writer.write_row(_, row) {
+    not csv.Writer.write_row called or is_change_row(row, county_name, self, rows_written())
+  }
+
+  claim if succeeds { rows_written() == @changes.size }
+
   var out = csv.Writer.for_programs(',', line_ending: :lf)
   out.write_row(["county", "contest", "unit", "candidate", "change", "was", "now", "reason"])
   for at, change in @changes {
+    invariant rows_written() == at
+
     row: [Text; 8] = [
       county_name,
       change.id.contest,
@@ -55,5 +105,52 @@ pub fn Comparison.changes_csv(self, county_name: Str) -> Text {
 }
 
 fn votes_cell(figure: Votes?) -> Text {
+  claim is_cell_of(result, figure)
+
   if figure is some(votes) { "{votes}" } else { "" }
+}
+
+// The terms that the claims use.
+
+spec fn is_kept(id: FigureId, was: Int, present: Figures) -> Bool {
+  present.get(id) is some(now) and now >= was
+}
+
+spec fn excuses_every_loss(given: [Correction], earlier: Figures, present: Figures) -> Bool {
+  every id, was in earlier {
+    is_kept(id, was, present)
+      or any correction in given { corrections.covers(correction.scope, id) }
+  }
+}
+
+spec fn excuses_only_losses(given: [Correction], earlier: Figures, present: Figures) -> Bool {
+  every correction in given {
+    any id, was in earlier {
+      not is_kept(id, was, present) and corrections.covers(correction.scope, id)
+    }
+  }
+}
+
+// This doesn't count the header.
+spec fn rows_written() -> Int { csv.Writer.write_row.calls.size - 1 }
+
+spec fn is_change_row(row: [Text], county_name: Str, compared: Comparison, at: Int) -> Bool {
+  [county, contest, unit, candidate, kind, was, now, reason] = row else return false
+  change = compared.changes.get(at) else return false
+  county == county_name
+    and contest == change.id.contest
+    and unit == change.id.unit
+    and candidate == change.id.candidate
+    and kind == change.kind().name
+    and is_cell_of(was, compared.earlier.get(change.id))
+    and is_cell_of(now, compared.present.get(change.id))
+    and reason
+      == (compared.given.first_where(
+        correction => corrections.matches(correction.scope, change)
+      )?.reason else "")
+    and reason.is_empty() != changes.loses_ground(change)
+}
+
+spec fn is_cell_of(cell: [u8], figure: Votes?) -> Bool {
+  if figure is some(votes) { parsed_int(cell) == votes } else { cell.is_empty() }
 }
