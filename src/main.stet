@@ -46,7 +46,7 @@ const read_failed: u8 = 2
 const write_failed: u8 = 3
 const unexplained_setback: u8 = 4
 
-data Failure { exit_code: u8, messages: List<Text> }
+data Failure { exit_code: u8, messages: List<Text> } where exit_code != 0
 
 fn read_text(file: Path) -> Text {
   io.read_text(file) catch e {
@@ -121,6 +121,26 @@ fn compare(
   county_name: Str,
   results_csv: Str,
 ) -> Comparison {
+  // What's compared is the earlier file and this run's, with no corrections but those that were
+  // read.
+  claim if succeeds {
+    figures.parse(results_csv, county_name) returns present and identical(result.present, present)
+  }
+
+  claim if succeeds {
+    any read_text returned text {
+      figures.parse(text, county_name) returns earlier and identical(result.earlier, earlier)
+    }
+  }
+
+  claim if succeeds {
+    if corrections_file is none {
+      result.given.is_empty()
+    } else {
+      any read_corrections returned given { result.given == given }
+    }
+  }
+
   earlier_text = read_text("{folder.path()}/results.csv")
   earlier = figures.parse(earlier_text, county_name) catch e {
     fail invalid("{folder.text().trim_suffix("/")}/results.csv", e.messages)
@@ -152,7 +172,35 @@ fn run(options: Options) {
   claim save_run.calls.size <= 1
   claim before save_run(_, _) { mapping.parse returned _ and remodel.into_units returned _ }
   claim before io.write_stdout(_) { save_run returned _ }
-  claim if succeeds { file_trees.save_tree_with returned _ }
+  claim succeeds == (file_trees.save_tree_with returned _)
+
+  // The state's two files come from the mapping and the export alone, whatever the options.
+  claim before save_run(_, files) {
+    any mapping.parse returned county {
+      any remodel.into_units returned remodeled {
+        files.size >= 2
+          and files[0].0 == "results.csv"
+          and files[0].1 == state_files.results_csv(county, remodeled.results)
+          and files[1].0 == "completeness.csv"
+          and files[1].1 == state_files.completeness_csv(county, remodeled.results)
+      }
+    }
+  }
+
+  // With --since, the results.csv that's saved has passed the comparison, and its changes go with
+  // it.
+  claim before save_run(_, files) {
+    if options.since is none {
+      files.size == 3
+    } else {
+      any compare(_, _, county_name, results_csv) returned compared {
+        files.size == 4
+          and files[0].1 == results_csv
+          and files[3].0 == "changes.csv"
+          and files[3].1 == compared.changes_csv(county_name)
+      }
+    }
+  }
 
   mapping_text = read_text(options.mapping.path())
   county = mapping.parse(mapping_text) catch e { fail invalid(options.mapping.text(), [e.message]) }
