@@ -127,8 +127,16 @@ that the program accepts:
   total gives a plain number just when its counts are all reported, so `0` means reported zeros.
   Those that gather the counts of a candidate, a party line or a candidate in one unit find an
   unreported one just when there is one.
+- **Rule 9.** Applying the changes to the figures that were read from the earlier results.csv gives
+  exactly those that were read from this run's. Each figure that differs has one row in changes.csv,
+  with the right kind of change and both numbers, and no other figure has any.
+- **Rule 10.** With `--since`, a run saves only if each setback matches one of the corrections that
+  were read, and each of those matches a setback. The comparison refuses no other run. A setback's
+  row has the first matching line's reason, and any other row has a blank.
+- **Rule 11.** The texts that a run saves as results.csv and completeness.csv depend on nothing but
+  the mapping and the export.
 - **Saving.** The program writes files only through the library's call that saves a whole folder,
-  and never lets that call replace anything. A run saves only once both inputs are accepted, and
+  and never lets that call replace anything. A run saves only once its inputs are accepted, and
   prints its summary after that. It returns 0 just when the save succeeded.
 
 The proofs start from what Stet's JSON and CSV readers return, and stop at the rows that are given
@@ -141,13 +149,21 @@ to its CSV writer. They don't rule out a panic. These are only tested:
   in, that the other sections ask for the right totals, the votes in a party line's total, and what's
   listed as still being counted or left out.
 - The warning about zeros, and the number of sources that it gives.
+- Reading a results.csv into figures and the corrections into lines, that the right files are read,
+  and the refusals of both. That this run's results.csv can be read back is checked on every
+  comparison.
+- The header of changes.csv and the order of its rows, the second line of the summary, the report's
+  last section, and the exit code and the list of a run that's stopped.
 - That each text is saved under its own file name, and rule 6, which is tried with kills, power
   cuts, disk failures and two runs at once.
 
 Both CSV files, the summary and every section of the report are compared with a slow model, on
 generated counties whose groups, contests, candidates and party lines vary, with and without the
-`reported` column.
+`reported` column. So are changes.csv, the summary's second line, the report's last section and the
+exit code, on generated pairs of runs and corrections, with and without a change of mapping.
 
 That the votes fit in 64 bits is checked at run time, and an export with more is refused. A county
-of 5,000 precincts and 2.4 million rows takes about 2 seconds and 300 MB. One with 700 vote
-centers that each serve 1,200 precincts, and 60 contests, takes about 2 seconds and 60 MB.
+of 5,000 precincts and 2.4 million rows takes about 2 seconds and 300 MB. Comparing two of its runs
+takes about 3 seconds and 450 MB, or 5 seconds and 700 MB if all 800,000 figures fall and there are
+200,000 corrections. A county with 700 vote centers that each serve 1,200 precincts, and 60
+contests, takes about 2 seconds and 60 MB.
