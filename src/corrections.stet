@@ -91,6 +91,13 @@ fn scopes_of(id: FigureId) -> List<Scope> {
 }
 
 fn cell_scopes(contest: Str, precinct: Str, method: Str) -> List<Scope> {
+  claim every scope: Scope {
+    result.has(scope)
+      == (scope.contest == contest
+        and allows(scope.precinct, precinct)
+        and allows(scope.method, method))
+  }
+
   [
     Scope { contest, precinct, method },
     Scope { contest, precinct, method: "" },
