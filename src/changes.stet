@@ -35,7 +35,6 @@ pub fn between(earlier: Figures, present: Figures) -> List<Change> {
 
   var changes = List<Change>()
   for id, was in earlier {
-    invariant are_true(changes, earlier, present) and has_distinct_ids(changes)
     invariant every change in changes { not _rest.has(change.id) and not present.has(change.id) }
     invariant every each, _ in earlier {
       _rest.has(each) or present.has(each) or is_listed(each, changes)

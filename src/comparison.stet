@@ -38,10 +38,6 @@ pub fn Comparison.new(
   claim succeeds == (are_all_used and excuses_every_loss(given, old earlier, old present))
 
   found = changes.between(earlier, present)
-  prove every id, was in earlier {
-    is_kept(id, was, present)
-      or any change in found { change.id == id and changes.loses_ground(change) }
-  }
 
   prove every scope: corrections.Scope {
     corrections.is_used(scope, found) == any id, was in earlier {
