@@ -143,7 +143,7 @@ The proofs start from what Stet's JSON and CSV readers return, and stop at the r
 to its CSV writer. They don't rule out a panic. These are only tested:
 - That a valid mapping and export are accepted, the wording of each refusal, and the refusals that
   the list above doesn't need, such as a shared state id or a missing line ending.
-- The two CSV files' headers and the order of their rows, that a unit's name gives its own precincts
+- The CSV files' headers and the order of their rows, that a unit's name gives its own precincts
   and methods, whether a row says `partial` or `unreported`, and the `waiting_for` column.
 - The summary line and the rest of the report, including the row and column that each number is put
   in, that the other sections ask for the right totals, the votes in a party line's total, and what's
@@ -152,15 +152,15 @@ to its CSV writer. They don't rule out a panic. These are only tested:
 - Reading a results.csv into figures and the corrections into lines, that the right files are read,
   and the refusals of both. That this run's results.csv can be read back is checked on every
   comparison.
-- The header of changes.csv and the order of its rows, the second line of the summary, the report's
-  last section, and the exit code and the list of a run that's stopped.
+- The summary's second line, the report's section on changes, which exit code a refused comparison
+  gets, and the setbacks that it lists.
 - That each text is saved under its own file name, and rule 6, which is tried with kills, power
   cuts, disk failures and two runs at once.
 
-Both CSV files, the summary and every section of the report are compared with a slow model, on
+The CSV files, the summary and every section of the report are compared with slow models, on
 generated counties whose groups, contests, candidates and party lines vary, with and without the
-`reported` column. So are changes.csv, the summary's second line, the report's last section and the
-exit code, on generated pairs of runs and corrections, with and without a change of mapping.
+`reported` column. For `--since`, those are pairs of runs with generated corrections, with and
+without a change of mapping.
 
 That the votes fit in 64 bits is checked at run time, and an export with more is refused. A county
 of 5,000 precincts and 2.4 million rows takes about 2 seconds and 300 MB. Comparing two of its runs
