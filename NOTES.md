@@ -2,7 +2,8 @@
 
 A *source* is one counting group's ballots of one ballot version. A *cell* is one state precinct
 and one voting method. A *unit* is a set of cells that the state gets one figure for. A *setback* is a
-figure that's lowered or withdrawn since an earlier run.
+figure that's lowered or withdrawn since an earlier run. A *write-in row* is a row of the export
+whose name the contest doesn't list, and that a candidate's `prefix` takes.
 
 ## Open questions
 None.
@@ -11,7 +12,7 @@ None.
 1. No vote is lost or counted twice: each candidate's exported and withheld votes add up exactly to
    the county's total.
 2. No vote is estimated or shared out: an exported figure is the sum of all the candidate's party
-   lines, in every source that touches the unit.
+   lines and write-in rows, in every source that touches the unit.
 3. No detail is given up needlessly: cells are combined only where a source forces it.
 4. A unit is complete only when all its sources have reported, and then the state gets its figures.
 5. An unreported count never appears as zero, even in a total whose other counts are reported zeros.
@@ -23,12 +24,20 @@ None.
    unchanged one.
 10. With `--since`, no saved run has a setback without a matching reason.
 11. `--since` and `--corrections` never alter results.csv or completeness.csv.
+12. A write-in row adds to its one candidate, in its own contest and source. A name that the contest
+    lists is never taken by a prefix.
+13. A mapping with no prefix gives exactly the answers that it gave before there were prefixes.
 
 ## Other rules
 - The county's total for a candidate is the sum of the export's rows.
 - No count is withheld just for being small.
 - A source has reported in a contest only when every line of every candidate has, including those
   with no state id. An export that omits its zero rows therefore leaves units incomplete.
+- A write-in row is a count like any other. If it's blank or marked `reported` = `no`, its source
+  hasn't reported in that contest. Without a `reported` column, its votes confirm its source's zeros.
+- The same write-in name twice in one source and contest is a repeated row, and stops the run.
+- A name that's just the prefix, with nothing after it, is a write-in row too.
+- A candidate with a `prefix` can't have `parties` at all, even `[""]`. Neither field can be `null`.
 - Votes in a row marked `reported` = `no` are part of the county's total, and are withheld.
 - The warning about zeros is printed only once the files are saved. It doesn't count a source that
   has only blanks, or no rows.
