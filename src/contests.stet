@@ -1,4 +1,5 @@
 // The county's contests, candidates and party lines, and what the state calls them.
+import format
 import json { Json }
 import ./names { InvalidMapping, Name, Names, has_no_repeats }
 
@@ -9,16 +10,26 @@ pub data Contest {
   candidates: Candidates,
 }
 
-pub data Candidate {
-  name: Name,
-  state_id: Name?,
-  parties: Parties = [""],  // A line with no party has a blank one.
-}
+pub data Candidate { name: Name, state_id: Name?, lines: format.Flat<Lines> }
+
+// Which of the export's rows are a candidate's. In JSON these are the candidate's own fields. They
+// have a record to themselves because they can't be null, and a state id can.
+pub data Lines {
+  parties: Parties?,
+  prefix: Name?,  // how the names of write-ins begin
+} where parties is none or prefix is none, "can't have both a prefix and parties"
 
 pub type Candidates = List<Candidate> where not it.is_empty(), "can't be empty"
 pub type Parties = List<Text> where not it.is_empty(), "can't be empty"
 
 pub Contest is Json
+Lines is Json { null_is_none = false }
+
+// A line with no party has a blank one.
+const no_party: Parties = [""]
+
+pub fn Candidate.parties(self) -> [Text] { @lines.value.parties else no_party }
+pub fn Candidate.prefix(self) -> Str? { @lines.value.prefix }
 
 // Refuses anything that would let two contests, candidates or lines be mistaken for each other.
 pub fn check_all(contests: [Contest]) {
@@ -48,7 +59,10 @@ fn check_candidates(contest: Contest) {
 
   _ = Names("the state_id", state_ids)
   _ = Names("candidate", contest.candidates.map(candidate => candidate.name))
-  for candidate in contest.candidates { _ = Names("party", candidate.parties) }
+  for candidate in contest.candidates { _ = Names("party", candidate.parties()) }
+  if contest.candidates.count(candidate => candidate.prefix() is not none) > 1 {
+    fail InvalidMapping { message: "only one candidate can have a prefix" }
+  }
 }
 
 // The terms that the claims use.
@@ -71,7 +85,7 @@ spec fn share_no_title(contests: [Contest]) -> Bool {
 
 spec fn has_distinct_lines(contest: Contest) -> Bool {
   has_no_repeats(contest.candidates.map(candidate => candidate.name))
-    and every candidate in contest.candidates { has_no_repeats(candidate.parties) }
+    and every candidate in contest.candidates { has_no_repeats(candidate.parties()) }
 }
 
 // Otherwise votes could be counted as exported, in a contest that the state file leaves out.

@@ -36,6 +36,36 @@ test "a contest that's only half mapped is refused" {
     == `in contest "Levy", a candidate needs a state_id too`
 }
 
+test "each contest may have one candidate with a prefix" {
+  expect problem_after(`"ada"}`, `"ada", "prefix": "W: "}`) == "none"
+  expect problem_after(`"bo"},`, `"bo", "prefix": "W: "},`) == "none"
+
+  // This gives one to the last candidate of all three contests.
+  expect problem_after(`}]}`, `, "prefix": "W: "}]}`) == "none"
+
+  second = each("W: ", "Other: ")
+  expect problem_after(
+    `"bo"},`,
+    `"bo", "prefix": "W: "}, {"name": "X", "prefix": "` + second + `"},`,
+  ) == `in contest "Governor", only one candidate can have a prefix`
+}
+
+test "a prefix is printable, and isn't blank" {
+  prefix = each(`""`, `"  "`, `"W:\t"`, `"W\u0000"`, "null")
+  expect problem_after(`"Write-in"`, `"Write-in", "prefix": ` + prefix) fails json.Error {
+    path: "[0].candidates[2].prefix",
+    ..,
+  }
+}
+
+test "a state id may be null, but parties may not" {
+  expect problem_after(`"bo"`, "null") == "none"
+  expect problem_after(`["DEM", "WFP"]`, "null") fails json.Error {
+    path: "[0].candidates[0].parties",
+    ..,
+  }
+}
+
 test "names are printable, and lists aren't empty" {
   expect problem_after("Bo", each(" ", `B\no`)) fails json.Error {
     path: "[0].candidates[1].name",

@@ -153,7 +153,7 @@ fn blank_counts(county: Mapping) -> List<List<SourceCounts>> {
       }
 
       counts = county.contests[contest].candidates.map(
-        candidate => List.filled(candidate.parties.size, Count.missing)
+        candidate => List.filled(candidate.parties().size, Count.missing)
       )
       blank = SourceCounts { id, cells: source.cells, counts }
       prove belongs_in(blank, county, contest) and is_blank(blank)
@@ -224,7 +224,7 @@ fn Sheet.locate(self, row: csv.Reader, county: Mapping) -> Place {
     else fail InvalidRow { message: "the mapping has no candidate \"{name}\" in \"{title}\"" }
 
   party = row.get("party") else ""
-  line = candidates[candidate].parties.find_where(each => each == party) else fail InvalidRow {
+  line = candidates[candidate].parties().find_where(each => each == party) else fail InvalidRow {
     message: "the mapping has no party \"{party}\" for \"{name}\" in \"{title}\"",
   }
 

@@ -144,7 +144,7 @@ spec fn belongs_in(source: SourceCounts, county: Mapping, contest: Int) -> Bool 
   listed.contests.has(contest)
     and source.cells == listed.cells
     and source.counts.size == candidates.size
-    and every at, lines in source.counts { lines.size == candidates[at].parties.size }
+    and every at, lines in source.counts { lines.size == candidates[at].parties().size }
 }
 
 // What the mapping calls one party line in one source.
@@ -155,7 +155,7 @@ spec fn label_at(by_contest: [List<SourceCounts>], county: Mapping, place: Place
   source = try county.sources.get(counts.id)
   contest = try county.contests.get(place.contest)
   candidate = try contest.candidates.get(place.candidate)
-  Label { source, contest, candidate, party: try candidate.parties.get(place.line) }
+  Label { source, contest, candidate, party: try candidate.parties().get(place.line) }
 }
 
 spec fn count_at(by_contest: [List<SourceCounts>], place: Place) -> Count? {

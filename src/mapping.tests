@@ -83,6 +83,12 @@ test "a misspelled field can't silently withhold a candidate" {
   expect problem_after(`"state_id": "stone"`, `"stateid": "stone"`).contains("stateid")
 }
 
+test "a candidate can't have both a prefix and parties, even a blank one" {
+  parties = each(`["REP"]`, `[""]`)
+  expect problem_after(`["REP"]`, parties + `, "prefix": "Write-in: "`)
+    == `line 12: "contests[0].candidates[1]": can't have both a prefix and parties`
+}
+
 test "a unit's name always splits back into its cells" {
   expect problem_after("P1", each("P+1", "P:1")) == `line 3: "precincts[0]": can't have a + or a :`
 }

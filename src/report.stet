@@ -202,8 +202,8 @@ fn combined_lines(results: [ContestResult]) -> Text {
   var rows = List<List<Text>>()
   for race in results {
     for at, candidate in race.contest.candidates {
-      if candidate.state_id is none or candidate.parties.size == 1 { continue }
-      for line, party in candidate.parties {
+      if candidate.state_id is none or candidate.parties().size == 1 { continue }
+      for line, party in candidate.parties() {
         rows.push([
           race.contest.name,
           candidate.name,
