@@ -48,6 +48,12 @@ pub fn check_all(contests: [Contest]) {
 
 pub fn Contest.titles(self) -> List<Name> { [@name] + @aliases }
 
+// Whose votes the export gives under this name. A listed name comes before any prefix.
+pub fn Contest.find_candidate(self, name: Str) -> Size? {
+  @candidates.find_where(each => each.name == name)
+    else @candidates.find_where(each => each.prefix() is some(prefix) and name.starts_with(prefix))
+}
+
 fn check_candidates(contest: Contest) {
   claim if succeeds { has_distinct_lines(contest) and is_wholly_mapped(contest) }
 

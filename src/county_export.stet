@@ -1,4 +1,5 @@
-// Reads the county's export into a count for every party line that the mapping expects.
+// Reads the county's export into a count for every party line that the mapping expects, and for
+// every write-in row.
 part county_export_proof, county_export_terms, county_export_zeros
 
 import csv
@@ -104,6 +105,7 @@ type Sheet {
   contest_ids: Map<Text, Size>,
   source_ids: Map<Text, Map<Text, Size>>,  // by group, and then by version
   filled: Set<Place> = Set(),
+  write_ins: Set<(Place, Text)> = Set(),  // each name, with the place of its candidate's own row
   total_votes: Int = 0,
   rows: ProofOnly<List<Row>> = proof_only([]),  // those that were accepted
 }
@@ -173,7 +175,10 @@ fn Sheet.enter(edit self, row: csv.Reader, county: Mapping) {
 
   place = @locate(row, county)
   count = parse_count(cell(row, "votes"), row.get("reported") else "yes")
-  if not @filled.add(place) {
+  name = cell(row, "candidate")
+  is_write_in = name != county.contests[place.contest].candidates[place.candidate].name
+  is_new = if is_write_in { @write_ins.add((place, name)) } else { @filled.add(place) }
+  if not is_new {
     fail InvalidRow { message: "an earlier row has the same source, contest, candidate and party" }
   }
 
@@ -184,10 +189,15 @@ fn Sheet.enter(edit self, row: csv.Reader, county: Mapping) {
   spec before = @by_contest
   proof row_has_one_place(row_of(row), before, county, place)
   prove is_written_as(count, row_of(row).votes, row_of(row).reported)
-  prove count_at(before, place) is some(:missing)
-  put_count(edit @by_contest, place, count)
-  proof layout_is_kept(before, @by_contest, county)
-  proof row_lands(before, @by_contest, @rows, row_of(row), place, count, county)
+  if is_write_in {
+    add_write_in(edit @by_contest, place, count)
+  } else {
+    prove count_at(before, place) is some(:missing)
+    put_count(edit @by_contest, place, count)
+    proof layout_is_kept(before, @by_contest, county)
+    proof row_lands(before, @by_contest, @rows, row_of(row), place, count, county)
+  }
+
   @rows = proof_only(@rows + [row_of(row)])
 }
 
@@ -198,6 +208,13 @@ fn put_count(edit by_contest: List<List<SourceCounts>>, place: Place, count: Cou
   by_contest[place.contest][place.source].counts[place.candidate][place.line] = count
 }
 
+// It stays a count of its own, so that neither it nor the candidate's own row can report for the
+// other.
+fn add_write_in(edit by_contest: List<List<SourceCounts>>, place: Place, count: Count) {
+  by_contest[place.contest][place.source].counts[place.candidate].push(count)
+}
+
+// For a write-in row, this is the place of its candidate's own row.
 fn Sheet.locate(self, row: csv.Reader, county: Mapping) -> Place {
   proved require is_indexed(self, county)
   claim if succeeds {
@@ -220,7 +237,7 @@ fn Sheet.locate(self, row: csv.Reader, county: Mapping) -> Place {
 
   name = cell(row, "candidate")
   candidates = county.contests[contest].candidates
-  candidate = candidates.find_where(each => each.name == name)
+  candidate = county.contests[contest].find_candidate(name)
     else fail InvalidRow { message: "the mapping has no candidate \"{name}\" in \"{title}\"" }
 
   party = row.get("party") else ""

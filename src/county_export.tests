@@ -95,6 +95,65 @@ test "a row that isn't valid CSV refuses the export, and doesn't just end it" {
   expect problems.size == 1 and problems[0].contains("line 3")
 }
 
+// The Governor's race takes write-ins, and lists a certified one who has a party.
+fn parse_with_prefix(rows: Str) -> Export {
+  candidates = `"Write-in", "prefix": "W: " }, { "name": "W: Lee", "parties": ["IND"]`
+  parse(header + rows, mapping.parse(sample_mapping.replace(`"Write-in"`, candidates)))
+}
+
+test "each write-in row is a count of its own, after its candidate's row" {
+  rows = """
+    School,A,Governor,W: Leeds,,2,yes
+    Town Hall,A,Governor,W: Leeds,,7,yes
+    School,A,Governor,W: Lee,IND,4,yes
+    School,A,Governor,Write-in,,1,yes
+    School,A,Governor,W: ,,3,no
+    School,A,Governor,W: leeds,,,yes
+
+    """
+  governor = parse_with_prefix(rows).by_contest[0]
+  expect governor[0].counts[2..] == [[:missing, :reported(7)], [:missing]]
+  expect governor[1].counts[2..]
+    == [[:reported(1), :reported(2), :provisional(3), :missing], [:reported(4)]]
+  expect governor[2].counts[2..] == [[:missing], [:missing]]
+}
+
+test "a prefix takes only an exact beginning, in its own contest, with no party" {
+  rows = """
+    School,A,Governor,w: Ash,,1,yes
+    School,A,Governor,W:Ash,,1,yes
+    School,A,Governor, W: Ash,,1,yes
+    School,A,Assembly 7,W: Ash,,1,yes
+    School,A,Governor,W: Ash,DEM,1,yes
+    School,A,Governor,W: Lee,,1,yes
+
+    """
+  expect parse_with_prefix(rows) fails InvalidFile {
+    messages: [
+      `line 2: the mapping has no candidate "w: Ash" in "Governor"`,
+      `line 3: the mapping has no candidate "W:Ash" in "Governor"`,
+      `line 4: the mapping has no candidate " W: Ash" in "Governor"`,
+      `line 5: the mapping has no candidate "W: Ash" in "Assembly 7"`,
+      `line 6: the mapping has no party "DEM" for "W: Ash" in "Governor"`,
+      `line 7: the mapping has no party "" for "W: Lee" in "Governor"`,
+    ],
+  }
+}
+
+test "a repeated write-in row is refused, even after a blank or under another title" {
+  rows = "Mail,A,Governor,W: Ash,,{each("", "1")},yes\nMail,A,Governor (Vote for 1),W: Ash,,1,yes\n"
+  expect parse_with_prefix(rows) fails InvalidFile {
+    messages: ["line 3: an earlier row has the same source, contest, candidate and party"],
+  }
+}
+
+test "write-in rows that would overflow a total are refused" {
+  rows = "Mail,A,Governor,W: Ash,,9223372036854775807,yes\nMail,A,Governor,W: Elm,,1,yes\n"
+  expect parse_with_prefix(rows) fails InvalidFile {
+    messages: ["line 3: there are too many votes to add up"],
+  }
+}
+
 test "a damaged export is read or refused, and never panics" (position: u16, byte: u8) {
   var damaged = copy sample_export.bytes
   damaged[Int(position) % damaged.size] = byte

@@ -554,3 +554,143 @@ test "a comparison matches the model, and alters no other file" (
     expect read_file("plain/changes.csv") is none
   })
 }
+
+const write_in_export = """
+  counting_group,ballot_version,contest,candidate,party,votes
+  Hall,A,Governor,Reyes,DEM,9
+  Hall,A,Governor,Reyes,WFP,3
+  Hall,A,Governor,Stone,REP,8
+  Hall,A,Governor,Write-in,,1
+  Hall,A,Governor,Write-in: M. Mouse,,2
+  Hall,A,Judge,Kim,,15
+  School,A,Governor,Reyes,DEM,20
+  School,A,Governor,Reyes,WFP,1
+  School,A,Governor,Stone,REP,0
+  School,A,Governor,Write-in,,0
+  School,A,Judge,Kim,,18
+  Mail,A,Governor,Reyes,DEM,11
+  Mail,A,Governor,Reyes,WFP,1
+  Mail,A,Governor,Stone,REP,9
+  Mail,A,Governor,Write-in: M. Mouse,,1
+  Mail,A,Governor,Write-in,,2
+  Mail,A,Governor,Write-in: Nobody,,3
+  Mail,A,Judge,Kim,,9
+
+  """
+
+const withheld_write_ins = `{"name": "Write-in", "prefix": "Write-in: "}`
+const exported_write_ins = `{"name": "Write-in", "state_id": "scatter", "prefix": "Write-in: "}`
+
+// The third county, with these candidates in place of its plain write-in.
+fn with_write_ins(candidates: Str, export: Str, scene: fn()) {
+  map = one_ballot_mapping.replace(`{"name": "Write-in"}`, candidates)
+  scenarios.run(main, autostart: false, files: [("map", map), ("export", export)], scene)
+}
+
+fn expect_summary(summary: Str, stderr: Str = "") {
+  expect run_command("map export out") == CommandResult { stdout: "Elm: {summary}\n", stderr }
+}
+
+fn has_saved_line(path: Str, wanted: Str) -> Bool {
+  saved_text(path).lines().any(line => line.words().list().join(" ") == wanted)
+}
+
+test "write-in rows are withheld if their candidate has no state id" with scenarios {
+  with_write_ins(withheld_write_ins, write_in_export, () => {
+    expect_summary("6 of 6 units complete, 104 votes exported, 9 withheld")
+    expect has_saved_line("out/report.txt", "Governor Write-in 9 0 9")
+  })
+}
+
+test "write-in rows are exported with their candidate's, and their names aren't" with scenarios {
+  with_write_ins(exported_write_ins, write_in_export, () => {
+    expect_summary("6 of 6 units complete, 113 votes exported, 0 withheld")
+    expect has_saved_line("out/results.csv", "Elm,GOV,P1:mail+P2:mail,complete,scatter,6")
+    for name in ["results.csv", "completeness.csv", "report.txt"] {
+      expect not saved_text("out/{name}").contains("Mouse")
+    }
+  })
+}
+
+test "votes that move to a write-in's own row are no change" with scenarios {
+  later = write_in_export
+    .replace("Mouse,,1", "Mouse,,2")
+    .replace("Write-in,,2", "Write-in,,0")
+    .replace("Nobody,,3\n", "Nobody,,3\nMail,A,Governor,Write-in: Ann Ash,,1\n")
+  with_write_ins(exported_write_ins, write_in_export, () => {
+    expect run_command("map export out").exit_code == 0
+    write_file("later", later)
+    expect run_command("map later again --since out") == CommandResult {
+      stdout: "Elm: 6 of 6 units complete, 113 votes exported, 0 withheld\n"
+        + "Since the earlier run: 0 new, 0 raised, 0 lowered, 0 withdrawn\n",
+    }
+  })
+}
+
+test "a certified write-in keeps their own figures" with scenarios {
+  export = write_in_export
+    .replace("Write-in: M. Mouse,,2", "Write-in: Lee,,4\nHall,A,Governor,Write-in: Leeds,,2")
+    .replace("Write-in,,0\n", "Write-in,,0\nSchool,A,Governor,Write-in: Lee,,0\n")
+    .replace("Mail,A,Governor,Write-in: M. Mouse,,1\n", "")
+    .replace("Write-in,,2", "Write-in,,0")
+    .replace("Nobody", "Lee")
+  with_write_ins(
+    withheld_write_ins + `, {"name": "Write-in: Lee", "state_id": "lee"}`,
+    export,
+    () => {
+      expect_summary("6 of 6 units complete, 111 votes exported, 3 withheld")
+      expect has_saved_line("out/results.csv", "Elm,GOV,P1:poll,complete,lee,4")
+    },
+  )
+}
+
+test "a name that no prefix takes, or a write-in with a party, stops the run" with scenarios {
+  (row, lacking) = each(
+    ("Governor,write-in: Goofy,", `candidate "write-in: Goofy" in "Governor"`),
+    ("Judge,Write-in: Goofy,", `candidate "Write-in: Goofy" in "Judge"`),
+    ("Governor,Write-in: Goofy,DEM", `party "DEM" for "Write-in: Goofy" in "Governor"`),
+  )
+  with_write_ins(withheld_write_ins, "{write_in_export}School,A,{row},1\n", () => {
+    expect_refusal("", 1, ["export: line 20: the mapping has no {lacking}"])
+  })
+}
+
+test "two prefixes in one contest stop the run" with scenarios {
+  with_write_ins(
+    withheld_write_ins + `, {"name": "Other", "prefix": "Other: "}`,
+    write_in_export,
+    () => {
+      expect_refusal("", 1, [`map: in contest "Governor", only one candidate can have a prefix`])
+    },
+  )
+}
+
+test "a unit waits for its candidate's own row, and for a blank write-in row" with scenarios {
+  export = each(
+    write_in_export.replace("Hall,A,Governor,Write-in,,1\n", ""),
+    write_in_export.replace("Write-in,,1", "Write-in,,2").replace("Mouse,,2", "Mouse,,"),
+  )
+  with_write_ins(exported_write_ins, export, () => {
+    expect_summary("5 of 6 units complete, 90 votes exported, 22 withheld")
+    expect has_saved_line("out/results.csv", "Elm,GOV,P1:poll,partial,scatter,")
+    expect has_saved_line("out/report.txt", "Write-in 2 so far")
+  })
+}
+
+test "a write-in row confirms its source's zeros only if it has a vote" with scenarios {
+  votes = each(0, 1)
+  zeros = write_in_export
+    .replace(",20\n", ",0\n")
+    .replace(",18\n", ",0\n")
+    .replace("School,A,Governor,Reyes,WFP,1", "School,A,Governor,Reyes,WFP,0")
+  with_write_ins(exported_write_ins, "{zeros}School,A,Governor,Write-in: Goofy,,{votes}\n", () => {
+    if votes == 0 {
+      expect_summary(
+        "4 of 6 units complete, 74 votes exported, 0 withheld",
+        zeros_warning("1 source"),
+      )
+    } else {
+      expect_summary("6 of 6 units complete, 75 votes exported, 0 withheld")
+    }
+  })
+}

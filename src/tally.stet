@@ -3,7 +3,7 @@ import ./partition { Cell, SharedCells }
 
 pub type Votes = Int where it >= 0
 
-// What the county says about one party line in one source.
+// What the county says about one party line, or one write-in name, in one source.
 pub type Count =
   | missing
   | provisional(Votes)  // votes in a row that the county marks as not yet reported
@@ -20,7 +20,7 @@ pub fn Count.votes(self) -> Votes {
 pub data SourceCounts {
   id: Size,  // its position in the mapping's list of sources
   cells: SharedCells,
-  counts: List<List<Count>>,  // by candidate, and then by party line
+  counts: List<List<Count>>,  // for each candidate, the party lines and then any write-in rows
 }
 
 pub fn SourceCounts.has_reported(self) -> Bool {
