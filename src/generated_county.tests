@@ -13,7 +13,7 @@ pub type Version = Int where 0 <= it <= federal
 pub data Group { precincts: [Precinct; 2], methods: [Method; 2], counts_federal: Bool }
 pub type Groups = List<Group> where it.size <= 4
 
-pub type Lines = no_party | one_party | two_parties | party_and_blank
+pub type Lines = no_party | write_ins | one_party | two_parties | party_and_blank
 pub data Candidate { is_local: Bool, lines: Lines }
 pub type Candidates = List<Candidate> where 1 <= it.size <= 3
 pub data Contest { candidates: Candidates, versions: [Version; 3] }
@@ -24,7 +24,7 @@ pub data County { uses_v1: [Bool; 2], extra_groups: Groups, contests: Contests }
 
 pub fn Candidate.parties(self) -> List<Text> {
   match @lines {
-    :no_party => [""]
+    :no_party | :write_ins => [""]
     :one_party => ["D"]
     :two_parties => ["W", "D"]
     :party_and_blank => ["R", ""]
@@ -32,6 +32,18 @@ pub fn Candidate.parties(self) -> List<Text> {
 }
 
 pub fn Contest.is_local(self) -> Bool { @candidates.all(candidate => candidate.is_local) }
+
+// Only one of a contest's candidates can have a prefix.
+fn Contest.has_prefix(self, at: Int) -> Bool {
+  @candidates.find_where(candidate => candidate.lines is :write_ins) == at
+}
+
+// The prefix is N, which every listed name begins with too. Another contest may list N1 or N2.
+fn Contest.write_in_names(self, edit rng: random.Rng) -> List<Text> {
+  unlisted: List<Text> = ["N", "N0 ", "Nobody"]
+  names = unlisted + List.filled_by(3, at => "N{at}")[@candidates.size..]
+  names.filter(_ => rng.below(3) == 0)
+}
 
 // A version can't be empty, so one that no contest chose gets the first.
 fn County.is_on_ballot(self, contest: Int, version: Int) -> Bool {
@@ -88,7 +100,8 @@ fn Contest.json(self, id: Int) -> Text {
   for at, candidate in @candidates {
     parties = candidate.parties().map(party => "\"{party}\"").join(",")
     state_id = state_id_field(candidate.is_local, "n{at}")
-    candidates.push("\{\"name\": \"N{at}\", {state_id} \"parties\": [{parties}]}")
+    lines = if @has_prefix(at) { "\"prefix\": \"N\"" } else { "\"parties\": [{parties}]" }
+    candidates.push("\{\"name\": \"N{at}\", {state_id} {lines}}")
   }
 
   """
@@ -123,7 +136,8 @@ pub fn County.mapping_json(self) -> Text {
     """
 }
 
-// One total that the county owes, and its row in the export, which may be empty.
+// One total that the county owes or has added for a write-in, and its row in the export. An owed
+// one's row may be empty.
 pub data Total {
   source: Text,
   cells: Set<(Int, Int)>,
@@ -152,12 +166,19 @@ pub fn County.totals(self, edit rng: random.Rng) -> List<Total> {
       is_silent = rng.below(6) < silent_sixths
       for contest in @contests_on(version) {
         for candidate, listed in @contests[contest].candidates {
-          for party in listed.parties() {
+          own_name = "N{candidate}"
+          var lines = listed.parties().map(party => (own_name, party))
+          if @contests[contest].has_prefix(candidate) {
+            for name in @contests[contest].write_in_names(edit rng) { lines.push((name, "")) }
+          }
+
+          for (name, party) in lines {
             is_reported = not is_silent and rng.below(30) != 0
             votes = if is_silent or rng.below(4) < zero_quarters { 0 } else { rng.below(1000) }
             title = ["K{contest}", "Race {contest}", "Seat {contest}"][rng.below(3)]
-            key = "G{at},V{version},{title},N{candidate},{party}"
+            key = "G{at},V{version},{title},{name},{party}"
             row = export_row(key, votes, is_reported, edit rng)
+            if row.is_empty() and name != own_name { continue }
             totals.push(Total { source, cells, contest, candidate, party, votes, is_reported, row })
           }
         }
