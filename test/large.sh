@@ -69,3 +69,15 @@ tail -n +2 lowered/changes.csv | cmp - expected-changes
 lowered=$(($(wc -l < expected-changes)))
 test "$lowered" -gt 790000
 tr -d , < summary | grep -qx "Since the earlier run: 0 new 0 raised $lowered lowered 0 withdrawn"
+
+# The same votes as write-ins: a million rows take a name that no other source has, and one source
+# has half a million more names. The state gets the same figures, and one more for each of those.
+sed 's/"parties":\["R","C"\]/"prefix":"W: "/' mapping.json > prefix.json
+awk -F, -v OFS=, '
+  $4 == "bo" { print $1, $2, $3, "W: " NR, "", $6; if ($5 == "R") print $1, $2, $3, $4, "", 0; next }
+  { print }
+  END { for (i = 1; i <= 500000; i++) print "Poll 1,V,K1,W: Name " i ",,1" }
+' export.csv > write-ins.csv
+"$PROGRAM" prefix.json write-ins.csv write-ins > summary
+awk -F, -v OFS=, '$2 == "K1" && $3 == "P1:poll" && $5 == "bo" { $6 += 500000 } { print }' \
+  out/results.csv | cmp - write-ins/results.csv
