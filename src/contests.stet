@@ -50,6 +50,11 @@ pub fn Contest.titles(self) -> List<Name> { [@name] + @aliases }
 
 // Whose votes the export gives under this name. A listed name comes before any prefix.
 pub fn Contest.find_candidate(self, name: Str) -> Size? {
+  claim (result is not none) == any candidate in @candidates { goes_to(name, self, candidate) }
+  claim if result is some(at) {
+    at < @candidates.size and goes_to(name, self, @candidates[at])
+  }
+
   @candidates.find_where(each => each.name == name)
     else @candidates.find_where(each => each.prefix() is some(prefix) and name.starts_with(prefix))
 }
@@ -75,6 +80,15 @@ fn check_candidates(contest: Contest) {
 
 pub spec fn titles_of(contest: Contest) -> List<Name> { [contest.name] + contest.aliases }
 
+// Whether a row with this name, in this contest, has the candidate's votes.
+pub spec fn goes_to(name: [u8], contest: Contest, candidate: Candidate) -> Bool {
+  if any listed in contest.candidates { listed.name == name } {
+    candidate.name == name
+  } else {
+    candidate.lines.value.prefix is some(prefix) and name.starts_with(prefix)
+  }
+}
+
 // Whether a title, a candidate and a party name at most one line among these contests.
 pub spec fn are_unambiguous(contests: [Contest]) -> Bool {
   share_no_title(contests)
@@ -92,6 +106,15 @@ spec fn share_no_title(contests: [Contest]) -> Bool {
 spec fn has_distinct_lines(contest: Contest) -> Bool {
   has_no_repeats(contest.candidates.map(candidate => candidate.name))
     and every candidate in contest.candidates { has_no_repeats(candidate.parties()) }
+    and has_one_prefix_at_most(contest.candidates)
+}
+
+spec fn has_one_prefix_at_most(candidates: [Candidate]) -> Bool {
+  every at, candidate in candidates {
+    every earlier in 0..at {
+      candidate.prefix() is none or candidates[earlier].prefix() is none
+    }
+  }
 }
 
 // Otherwise votes could be counted as exported, in a contest that the state file leaves out.

@@ -3,7 +3,7 @@
 part county_export_proof, county_export_terms, county_export_zeros
 
 import csv
-import ./contests { Candidate, Contest, titles_of }
+import ./contests { Candidate, Contest, goes_to, titles_of }
 import ./csv_input { InvalidFile, InvalidRow, cell }
 import ./mapping { Mapping, Source }
 import ./tally { Count, SourceCounts, Votes }
@@ -137,14 +137,16 @@ fn index_sources(county: Mapping) -> Map<Text, Map<Text, Size>> {
 }
 
 fn blank_counts(county: Mapping) -> List<List<SourceCounts>> {
-  claim is_laid_out(result, county) and are_blank(result)
+  claim is_laid_out(result, county) and are_blank(result) and have_no_write_ins(result, county)
 
   var by_contest = List.filled(county.contests.size, List<SourceCounts>())
   for id, source in county.sources {
     invariant has_first_sources(by_contest, county, id) and are_blank(by_contest)
+    invariant have_no_write_ins(by_contest, county)
 
     for at, contest in source.contests {
       invariant by_contest.size == county.contests.size and are_blank(by_contest)
+      invariant have_no_write_ins(by_contest, county)
       invariant every each, sources in by_contest {
         lists_sources(
           sources,
@@ -191,13 +193,15 @@ fn Sheet.enter(edit self, row: csv.Reader, county: Mapping) {
   prove is_written_as(count, row_of(row).votes, row_of(row).reported)
   if is_write_in {
     add_write_in(edit @by_contest, place, count)
+    proof write_in_lands(before, @by_contest, @rows, row_of(row), place, count, county)
   } else {
     prove count_at(before, place) is some(:missing)
     put_count(edit @by_contest, place, count)
-    proof layout_is_kept(before, @by_contest, county)
     proof row_lands(before, @by_contest, @rows, row_of(row), place, count, county)
   }
 
+  proof layout_is_kept(before, @by_contest, county)
+  proof totals_are_kept(before, @by_contest, @rows, row_of(row), place, count, county)
   @rows = proof_only(@rows + [row_of(row)])
 }
 
@@ -211,6 +215,9 @@ fn put_count(edit by_contest: List<List<SourceCounts>>, place: Place, count: Cou
 // It stays a count of its own, so that neither it nor the candidate's own row can report for the
 // other.
 fn add_write_in(edit by_contest: List<List<SourceCounts>>, place: Place, count: Count) {
+  proved require count_at(by_contest, place) is not none
+  claim gains_write_in(old by_contest, by_contest, place, count)
+
   by_contest[place.contest][place.source].counts[place.candidate].push(count)
 }
 

@@ -31,6 +31,17 @@ spec fn are_blank(by_contest: [List<SourceCounts>]) -> Bool {
   }
 }
 
+spec fn have_no_write_ins(by_contest: [List<SourceCounts>], county: Mapping) -> Bool {
+  every contest, sources in by_contest {
+    every source in sources {
+      every at, lines in source.counts {
+        county.contests.get(contest)?.candidates.get(at) is some(candidate)
+          and lines.size == candidate.parties().size
+      }
+    }
+  }
+}
+
 spec fn have_same_shape(a: SourceCounts, b: SourceCounts) -> Bool {
   a.id == b.id
     and a.cells == b.cells
@@ -38,10 +49,16 @@ spec fn have_same_shape(a: SourceCounts, b: SourceCounts) -> Bool {
     and every at, lines in b.counts { lines.size == a.counts[at].size }
 }
 
-spec fn have_same_layout(before: [List<SourceCounts>], after: [List<SourceCounts>]) -> Bool {
+// Whether every source is where it was, and has at least the lines that it had.
+spec fn keeps_layout(before: [List<SourceCounts>], after: [List<SourceCounts>]) -> Bool {
   before.size == after.size and every contest, sources in after {
-    sources.size == before[contest].size
-      and every at, source in sources { have_same_shape(before[contest][at], source) }
+    sources.size == before[contest].size and every at, source in sources {
+      earlier = before[contest][at]
+      source.id == earlier.id
+        and source.cells == earlier.cells
+        and source.counts.size == earlier.counts.size
+        and every candidate, lines in source.counts { lines.size >= earlier.counts[candidate].size }
+    }
   }
 }
 
@@ -52,21 +69,49 @@ spec fn gains_count(
   place: Place,
   count: Count,
 ) -> Bool {
-  have_same_layout(before, after)
-    and every other: Place {
-      count_at(after, other) == if other == place { count } else { count_at(before, other) }
+  keeps_layout(before, after) and gains_votes(before, after, place, count) and every other: Place {
+    earlier = lines_at(before, other)
+    lines_at(after, other).size == earlier.size and every line, now in lines_at(after, other) {
+      now == if are_together(other, place) and line == place.line { count } else { earlier[line] }
     }
-    and every contest, sources in after {
-      every candidate: Size {
-        tally.county_votes(sources, candidate)
-          == tally.county_votes(before[contest], candidate)
-            + if contest == place.contest and candidate == place.candidate {
-              count.votes()
-            } else {
-              0
-            }
-      }
+  }
+}
+
+// Whether the only change is one more count, after those of the place's candidate.
+spec fn gains_write_in(
+  before: [List<SourceCounts>],
+  after: [List<SourceCounts>],
+  place: Place,
+  count: Count,
+) -> Bool {
+  keeps_layout(before, after) and gains_votes(before, after, place, count) and every other: Place {
+    earlier = lines_at(before, other)
+    lines_at(after, other) == if are_together(other, place) { earlier + [count] } else { earlier }
+  }
+}
+
+// Whether two places are the same candidate's, in the same source.
+spec fn are_together(a: Place, b: Place) -> Bool {
+  a.contest == b.contest and a.source == b.source and a.candidate == b.candidate
+}
+
+spec fn gains_votes(
+  before: [List<SourceCounts>],
+  after: [List<SourceCounts>],
+  place: Place,
+  count: Count,
+) -> Bool {
+  before.size == after.size and every contest, sources in after {
+    every candidate: Size {
+      tally.county_votes(sources, candidate)
+        == tally.county_votes(before[contest], candidate)
+          + if contest == place.contest and candidate == place.candidate {
+            count.votes()
+          } else {
+            0
+          }
     }
+  }
 }
 
 spec fn is_sound(sheet: Sheet, county: Mapping) -> Bool {
@@ -104,10 +149,30 @@ proof fn layout_is_kept(
   after: [List<SourceCounts>],
   county: Mapping,
 ) {
-  require is_laid_out(before, county) and have_same_layout(before, after)
+  require is_laid_out(before, county) and keeps_layout(before, after)
   claim is_laid_out(after, county)
   claim every place: Place {
     label_at(after, county, place) == label_at(before, county, place)
+  }
+}
+
+proof fn totals_are_kept(
+  before: [List<SourceCounts>],
+  after: [List<SourceCounts>],
+  rows: [Row],
+  row: Row,
+  place: Place,
+  count: Count,
+  county: Mapping,
+) {
+  require has_totals_of(before, rows, county) and has_label(row, label_at(before, county, place))
+  require is_written_as(count, row.votes, row.reported) and gains_votes(before, after, place, count)
+  claim has_totals_of(after, rows + [row], county)
+
+  prove every id, contest in county.contests {
+    every at, candidate in contest.candidates {
+      is_for(row, contest, candidate) == (id == place.contest and at == place.candidate)
+    }
   }
 }
 
@@ -120,14 +185,15 @@ proof fn row_lands(
   count: Count,
   county: Mapping,
 ) {
-  require is_laid_out(before, county)
-    and holds_just(before, rows, county)
-    and has_totals_of(before, rows, county)
-  require has_label(row, label_at(before, county, place))
-  require rows_with(rows, label_at(before, county, place)).is_empty()
+  spec label = label_at(before, county, place)
+
+  require is_laid_out(before, county) and holds_just(before, rows, county)
+  require has_label(row, label)
+    and not is_write_in(row, label)
+    and rows_with(rows, label).is_empty()
   require is_written_as(count, row.votes, row.reported) and gains_count(before, after, place, count)
+
   claim holds_just(after, rows + [row], county)
-  claim has_totals_of(after, rows + [row], county)
   claim every other: Place {
     other == place
       or rows_with(rows + [row], label_at(after, county, other))
@@ -136,10 +202,30 @@ proof fn row_lands(
 
   row_has_one_place(row, before, county, place)
   layout_is_kept(before, after, county)
+}
 
-  prove every id, contest in county.contests {
-    every at, candidate in contest.candidates {
-      is_for(row, contest, candidate) == (id == place.contest and at == place.candidate)
-    }
+proof fn write_in_lands(
+  before: [List<SourceCounts>],
+  after: [List<SourceCounts>],
+  rows: [Row],
+  row: Row,
+  place: Place,
+  count: Count,
+  county: Mapping,
+) {
+  spec label = label_at(before, county, place)
+
+  require is_laid_out(before, county) and holds_just(before, rows, county)
+  require has_label(row, label) and is_write_in(row, label)
+  require is_written_as(count, row.votes, row.reported)
+    and gains_write_in(before, after, place, count)
+
+  claim holds_just(after, rows + [row], county)
+  claim every other: Place {
+    rows_with(rows + [row], label_at(after, county, other))
+      == rows_with(rows, label_at(before, county, other))
   }
+
+  row_has_one_place(row, before, county, place)
+  layout_is_kept(before, after, county)
 }

@@ -99,7 +99,7 @@ pub spec fn total_of(rows: [Row], contest: Contest, candidate: Candidate) -> Int
 }
 
 spec fn is_for(row: Row, contest: Contest, candidate: Candidate) -> Bool {
-  has_title(contest, row.contest) and candidate.name == row.candidate
+  has_title(contest, row.contest) and goes_to(row.candidate, contest, candidate)
 }
 
 spec fn has_title(contest: Contest, title: [u8]) -> Bool {
@@ -144,7 +144,7 @@ spec fn belongs_in(source: SourceCounts, county: Mapping, contest: Int) -> Bool 
   listed.contests.has(contest)
     and source.cells == listed.cells
     and source.counts.size == candidates.size
-    and every at, lines in source.counts { lines.size == candidates[at].parties().size }
+    and every at, lines in source.counts { lines.size >= candidates[at].parties().size }
 }
 
 // What the mapping calls one party line in one source.
@@ -163,6 +163,13 @@ spec fn count_at(by_contest: [List<SourceCounts>], place: Place) -> Count? {
   (try source.counts.get(place.candidate)).get(place.line)
 }
 
+// All the counts of the place's candidate, in its source.
+spec fn lines_at(by_contest: [List<SourceCounts>], place: Place) -> [Count] {
+  source = by_contest.get(place.contest)?.get(place.source) else return []
+  tally.lines_of(source, place.candidate)
+}
+
+// A write-in row has the label of its candidate's own row.
 spec fn has_label(row: Row, label: Label?) -> Bool {
   known = label else return false
   is_from(row, known.source)
@@ -173,7 +180,10 @@ spec fn has_label(row: Row, label: Label?) -> Bool {
 // Whether each row lands once, on the count that it names, and no count comes from anywhere else.
 spec fn holds_just(by_contest: [List<SourceCounts>], rows: [Row], county: Mapping) -> Bool {
   has_places_for(by_contest, rows, county) and every place: Place {
-    comes_from(count_at(by_contest, place), rows, label_at(by_contest, county, place))
+    if label_at(by_contest, county, place) is some(label) {
+      comes_from(count_at(by_contest, place), rows, label)
+        and ends_with_write_ins(lines_at(by_contest, place), rows, label)
+    }
   }
 }
 
@@ -184,11 +194,16 @@ spec fn holds_just_sources_with_votes(
   county: Mapping,
 ) -> Bool {
   has_places_for(by_contest, rows, county) and every place: Place {
-    label = label_at(by_contest, county, place)
-    if label is some(known) and not shows_a_vote(rows, known.source) {
-      count_at(by_contest, place) is some(:missing) and rows_with(rows, label).size <= 1
-    } else {
-      comes_from(count_at(by_contest, place), rows, label)
+    if label_at(by_contest, county, place) is some(label) {
+      lines = lines_at(by_contest, place)
+      if shows_a_vote(rows, label.source) {
+        comes_from(count_at(by_contest, place), rows, label)
+          and ends_with_write_ins(lines, rows, label)
+      } else {
+        rows_with(rows, label).size <= 1
+          and lines.size == label.candidate.parties().size + write_ins_with(rows, label).size
+          and every count in lines { count is :missing }
+      }
     }
   }
 }
@@ -207,7 +222,26 @@ spec fn comes_from(count: Count?, rows: [Row], label: Label?) -> Bool {
   }
 }
 
-spec fn rows_with(rows: [Row], label: Label?) -> [Row] { rows.filter(row => has_label(row, label)) }
+// Whether the party lines are followed by one count for each write-in row, in the export's order.
+spec fn ends_with_write_ins(lines: [Count], rows: [Row], label: Label) -> Bool {
+  first = label.candidate.parties().size
+  write_ins = write_ins_with(rows, label)
+  lines.size == first + write_ins.size
+    and every at, row in write_ins { is_written_as(lines[first + at], row.votes, row.reported) }
+}
+
+// The rows that have the candidate's own name.
+spec fn rows_with(rows: [Row], label: Label?) -> [Row] {
+  rows.filter(row => has_label(row, label) and not is_write_in(row, label))
+}
+
+spec fn write_ins_with(rows: [Row], label: Label?) -> [Row] {
+  rows.filter(row => has_label(row, label) and is_write_in(row, label))
+}
+
+spec fn is_write_in(row: Row, label: Label?) -> Bool {
+  label is some(known) and row.candidate != known.candidate.name
+}
 
 spec fn has_totals_of(by_contest: [List<SourceCounts>], rows: [Row], county: Mapping) -> Bool {
   by_contest.size == county.contests.size and every id, contest in county.contests {

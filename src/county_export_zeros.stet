@@ -133,20 +133,22 @@ proof fn votes_come_from_rows(sheet: Sheet, county: Mapping, id: Size) {
   claim has_a_vote(by_contest, id) == shows_a_vote(rows, county.sources[id])
 
   prove every place: Place {
-    if count_at(by_contest, place) is some(count)
-        and label_at(by_contest, county, place) is some(label)
-        and count.votes() > 0 {
-      shows_a_vote(rows, label.source)
+    if count_at(by_contest, place) is some(count) and count.votes() > 0 {
+      county.sources.get(by_contest[place.contest][place.source].id) is some(source)
+        and shows_a_vote(rows, source)
     }
+  } by {
+    count_has_a_row(by_contest, rows, county, place)
   }
 
   prove every row in rows {
     every place: Place {
       if has_label(row, label_at(by_contest, county, place)) {
-        count_at(by_contest, place) is some(count)
-          and count.votes() == value_of_digits(row.votes, 10)
+        any count in lines_at(by_contest, place) { count.votes() == value_of_digits(row.votes, 10) }
       }
     }
+  } by {
+    row_has_a_count(by_contest, rows, county, place, row)
   }
 
   prove every contest, sources in by_contest {
@@ -157,6 +159,48 @@ proof fn votes_come_from_rows(sheet: Sheet, county: Mapping, id: Size) {
         }
       }
     }
+  }
+}
+
+proof fn count_has_a_row(
+  by_contest: [List<SourceCounts>],
+  rows: [Row],
+  county: Mapping,
+  place: Place,
+) {
+  require is_laid_out(by_contest, county) and holds_just(by_contest, rows, county)
+  require count_at(by_contest, place) is some(count) and count.votes() > 0
+  claim county.sources.get(by_contest[place.contest][place.source].id) is some(source)
+    and shows_a_vote(rows, source)
+
+  if label_at(by_contest, county, place) is none {
+    own = Place { ..place, line: 0 }
+    prove label_at(by_contest, county, own) is not none
+    label = label_at(by_contest, county, own) else return
+    prove ends_with_write_ins(lines_at(by_contest, own), rows, label)
+    row = write_ins_with(rows, label)[place.line - label.candidate.parties().size]
+    prove rows.has(row) and has_label(row, label) and value_of_digits(row.votes, 10) > 0
+  }
+}
+
+proof fn row_has_a_count(
+  by_contest: [List<SourceCounts>],
+  rows: [Row],
+  county: Mapping,
+  place: Place,
+  row: Row,
+) {
+  spec label = label_at(by_contest, county, place)
+
+  require holds_just(by_contest, rows, county) and rows.has(row) and has_label(row, label)
+
+  claim any count in lines_at(by_contest, place) { count.votes() == value_of_digits(row.votes, 10) }
+
+  if is_write_in(row, label) {
+    prove write_ins_with(rows, label).has(row)
+  } else {
+    prove rows_with(rows, label).has(row)
+    prove count_at(by_contest, place) == lines_at(by_contest, place).get(place.line)
   }
 }
 
