@@ -28,7 +28,12 @@ Lines is Json { null_is_none = false }
 // A line with no party has a blank one.
 const no_party: Parties = [""]
 
-pub fn Candidate.parties(self) -> [Text] { @lines.value.parties else no_party }
+pub fn Candidate.parties(self) -> [Text] {
+  claim if @lines.value.parties is some(listed) { result == listed } else { result is [""] }
+
+  @lines.value.parties else no_party
+}
+
 pub fn Candidate.prefix(self) -> Str? { @lines.value.prefix }
 
 // Refuses anything that would let two contests, candidates or lines be mistaken for each other.
@@ -54,6 +59,13 @@ pub fn Contest.find_candidate(self, name: Str) -> Size? {
   claim if result is some(at) {
     at < @candidates.size and goes_to(name, self, @candidates[at])
   }
+
+  // Nobody who's listed loses votes to a prefix, and nobody without one gains another name's.
+  claim if @candidates.any(candidate => candidate.name == name) {
+    result is some(at) and @candidates[at].name == name
+  }
+
+  claim if result is some(at) and @candidates[at].prefix() is none { @candidates[at].name == name }
 
   @candidates.find_where(each => each.name == name)
     else @candidates.find_where(each => each.prefix() is some(prefix) and name.starts_with(prefix))

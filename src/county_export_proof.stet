@@ -123,6 +123,11 @@ spec fn is_sound(sheet: Sheet, county: Mapping) -> Bool {
       sheet.filled.has(place)
         or rows_with(sheet.rows, label_at(sheet.by_contest, county, place)).is_empty()
     }
+    and every place: Place {
+      every row in write_ins_with(sheet.rows, label_at(sheet.by_contest, county, place)) {
+        sheet.write_ins.has((place, row.candidate))
+      }
+    }
 }
 
 proof fn row_has_one_place(
@@ -217,6 +222,7 @@ proof fn write_in_lands(
 
   require is_laid_out(before, county) and holds_just(before, rows, county)
   require has_label(row, label) and is_write_in(row, label)
+  require every earlier in write_ins_with(rows, label) { earlier.candidate != row.candidate }
   require is_written_as(count, row.votes, row.reported)
     and gains_write_in(before, after, place, count)
 

@@ -179,12 +179,14 @@ spec fn has_label(row: Row, label: Label?) -> Bool {
 
 // Whether each row lands once, on the count that it names, and no count comes from anywhere else.
 spec fn holds_just(by_contest: [List<SourceCounts>], rows: [Row], county: Mapping) -> Bool {
-  has_places_for(by_contest, rows, county) and every place: Place {
-    if label_at(by_contest, county, place) is some(label) {
-      comes_from(count_at(by_contest, place), rows, label)
-        and ends_with_write_ins(lines_at(by_contest, place), rows, label)
+  has_places_for(by_contest, rows, county)
+    and repeats_no_write_in(by_contest, rows, county)
+    and every place: Place {
+      if label_at(by_contest, county, place) is some(label) {
+        comes_from(count_at(by_contest, place), rows, label)
+          and ends_with_write_ins(lines_at(by_contest, place), rows, label)
+      }
     }
-  }
 }
 
 // The same, except that a source with no vote in any row has no counts.
@@ -193,24 +195,40 @@ spec fn holds_just_sources_with_votes(
   rows: [Row],
   county: Mapping,
 ) -> Bool {
-  has_places_for(by_contest, rows, county) and every place: Place {
-    if label_at(by_contest, county, place) is some(label) {
-      lines = lines_at(by_contest, place)
-      if shows_a_vote(rows, label.source) {
-        comes_from(count_at(by_contest, place), rows, label)
-          and ends_with_write_ins(lines, rows, label)
-      } else {
-        rows_with(rows, label).size <= 1
-          and lines.size == label.candidate.parties().size + write_ins_with(rows, label).size
-          and every count in lines { count is :missing }
+  has_places_for(by_contest, rows, county)
+    and repeats_no_write_in(by_contest, rows, county)
+    and every place: Place {
+      if label_at(by_contest, county, place) is some(label) {
+        lines = lines_at(by_contest, place)
+        if shows_a_vote(rows, label.source) {
+          comes_from(count_at(by_contest, place), rows, label)
+            and ends_with_write_ins(lines, rows, label)
+        } else {
+          rows_with(rows, label).size <= 1
+            and lines.size == label.candidate.parties().size + write_ins_with(rows, label).size
+            and every count in lines { count is :missing }
+        }
       }
     }
-  }
 }
 
 spec fn has_places_for(by_contest: [List<SourceCounts>], rows: [Row], county: Mapping) -> Bool {
   every row in rows {
     any place: Place { has_label(row, label_at(by_contest, county, place)) }
+  }
+}
+
+// Otherwise a row that was pasted twice would be counted twice.
+spec fn repeats_no_write_in(
+  by_contest: [List<SourceCounts>],
+  rows: [Row],
+  county: Mapping,
+) -> Bool {
+  every place: Place {
+    write_ins = write_ins_with(rows, label_at(by_contest, county, place))
+    every at, row in write_ins {
+      every earlier in 0..at { write_ins[earlier].candidate != row.candidate }
+    }
   }
 }
 
