@@ -62,12 +62,37 @@ This is JSON, written before the election. Start from [the example](example/mapp
 |-|-|
 | `county`, `precincts`, `methods` | The state's names. A precinct or a method can't have `+` or `:` in it. |
 | `contests` | Each has the county's `name`, any `aliases` that the export uses, a `state_id` and `candidates`. |
-| a contest's `candidates` | Each has the county's `name`, a `state_id` and any `parties` whose lines they're on. |
+| a contest's `candidates` | Each has the county's `name`, a `state_id`, and either any `parties` whose lines they're on or a `prefix` for write-ins. |
 | `ballot_versions` | Each has a `name`, the `precincts` that use it and the `contests` on it. |
 | `counting_groups` | Each has a `name`, `methods` and `precincts`. Add `ballot_versions` if it counts only some of those that its precincts use. |
 
 Leave out the `state_id` of a contest or a candidate that the state doesn't take, such as a local
 question or scattered write-ins. Those votes are withheld.
+
+### Write-in names that you can't list in advance
+Some tabulators move each write-in that's been read to a row of its own, such as
+`Write-in: M. Mouse`. Give one of the contest's candidates a `prefix` to take those rows:
+
+    { "name": "Write-in", "prefix": "Write-in: " },
+    { "name": "Write-in: Lee", "state_id": "lee" }
+
+With these rows, Write-in has 6 votes at the Town Hall, and Lee has 4:
+
+    Town Hall,A,Governor,Write-in,,1,yes
+    Town Hall,A,Governor,Write-in: M. Mouse,,2,yes
+    Town Hall,A,Governor,Write-in: Leeds,,3,yes
+    Town Hall,A,Governor,Write-in: Lee,,4,yes
+
+- A name that the contest lists always goes to that candidate, so a certified write-in keeps their
+  own figures. Any other that begins with the prefix, in the same case and with the same spaces, is
+  a *write-in row*. That includes a certified write-in's name if it's spelled another way.
+- A source may have any number of write-in rows, or none, but their `party` has to be blank. The
+  candidate's own row is still expected. A unit isn't complete while that row, or a write-in row
+  that the export has, is unreported.
+- The votes are exported if the candidate has a `state_id`, and withheld if not. The saved files
+  never show the names that voters wrote.
+- A prefix can't be blank or have a control character. A candidate with one can't have `parties`,
+  and a contest can have only one.
 
 ## The export
 This is CSV in UTF-8, with the columns `counting_group`, `ballot_version`, `contest`, `candidate`
@@ -109,10 +134,13 @@ that the program accepts:
 - **Rows.** Each row of the export lands once, on its own source, contest, candidate and party line,
   with its votes and whether they're reported. A count that has no row is unreported. Without a
   `reported` column, a row is reported just when it has a number and its source has a vote.
+- **Rule 12.** A name that the contest lists goes to that candidate. Any other goes to the one whose
+  prefix it begins with, as one more of that candidate's counts in its own source and contest. No
+  source has the same write-in name twice in a contest.
 - **Rule 1.** Each candidate's exported and withheld votes add up exactly to the votes in that
-  candidate's rows.
+  candidate's rows, including write-in rows.
 - **Rule 2.** Every source is in exactly one of a contest's units, along with all that overlap it.
-  A figure is the exact sum of a candidate's party lines in the unit's sources.
+  A figure is the exact sum of a candidate's party lines and write-in rows in the unit's sources.
 - **Rule 3.** No unit could be split without dividing a source. None is empty, and no two overlap.
 - **Rule 4.** A unit is complete if and only if every count of every source in it is reported. A
   figure is exported if and only if its unit is complete and its candidate has a state id.
@@ -148,6 +176,7 @@ to its CSV writer. They don't rule out a panic. These are only tested:
 - The summary line and the rest of the report, including the row and column that each number is put
   in, that the other sections ask for the right totals, the votes in a party line's total, and what's
   listed as still being counted or left out.
+- Rule 13, by the tests from before there were prefixes, and that no write-in name is saved.
 - The warning about zeros, and the number of sources that it gives.
 - Reading a results.csv into figures and the corrections into lines, that the right files are read,
   and the refusals of both. That this run's results.csv can be read back is checked on every
@@ -158,12 +187,13 @@ to its CSV writer. They don't rule out a panic. These are only tested:
   cuts, disk failures and two runs at once.
 
 The CSV files, the summary and every section of the report are compared with slow models, on
-generated counties whose groups, contests, candidates and party lines vary, with and without the
-`reported` column. For `--since`, those are pairs of runs with generated corrections, with and
-without a change of mapping.
+generated counties whose groups, contests, candidates, party lines and write-in rows vary, with and
+without the `reported` column. For `--since`, those are pairs of runs with generated corrections,
+with and without a change of mapping.
 
 That the votes fit in 64 bits is checked at run time, and an export with more is refused. A county
 of 5,000 precincts and 2.4 million rows takes about 2 seconds and 300 MB. Comparing two of its runs
 takes about 3 seconds and 450 MB, or 5 seconds and 700 MB if all 800,000 figures fall and there are
 200,000 corrections. A county with 700 vote centers that each serve 1,200 precincts, and 60
-contests, takes about 2 seconds and 60 MB.
+contests, takes about 2 seconds and 60 MB. An export of 3.5 million rows, half of them write-in
+rows, takes about 4 seconds and 450 MB.
