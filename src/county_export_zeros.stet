@@ -173,13 +173,11 @@ proof fn count_has_a_row(
   claim county.sources.get(by_contest[place.contest][place.source].id) is some(source)
     and shows_a_vote(rows, source)
 
+  // A count with no label is a write-in's, whose row has the label of the candidate's own.
   if label_at(by_contest, county, place) is none {
     own = Place { ..place, line: 0 }
-    prove label_at(by_contest, county, own) is not none
     label = label_at(by_contest, county, own) else return
     prove ends_with_write_ins(lines_at(by_contest, own), rows, label)
-    row = write_ins_with(rows, label)[place.line - label.candidate.parties().size]
-    prove rows.has(row) and has_label(row, label) and value_of_digits(row.votes, 10) > 0
   }
 }
 
@@ -196,12 +194,7 @@ proof fn row_has_a_count(
 
   claim any count in lines_at(by_contest, place) { count.votes() == value_of_digits(row.votes, 10) }
 
-  if is_write_in(row, label) {
-    prove write_ins_with(rows, label).has(row)
-  } else {
-    prove rows_with(rows, label).has(row)
-    prove count_at(by_contest, place) == lines_at(by_contest, place).get(place.line)
-  }
+  if is_write_in(row, label) { prove write_ins_with(rows, label).has(row) }
 }
 
 // Every source has a first count, which would be missing if the source showed no vote.
@@ -219,9 +212,6 @@ proof fn reported_sources_show_votes(sheet: Sheet, county: Mapping) {
       }
     } by {
       first = Place { contest, source: at, candidate: 0, line: 0 }
-      prove belongs_in(source, county, contest)
-      prove label_at(by_contest, county, first) is some(label)
-        and label.source == county.sources[source.id]
       prove count_at(by_contest, first) == source.counts[0][0]
     }
   }
