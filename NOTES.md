@@ -34,7 +34,8 @@ None.
 - A source has reported in a contest only when every line of every candidate has, including those
   with no state id. An export that omits its zero rows therefore leaves units incomplete.
 - A write-in row is a count like any other. If it's blank or marked `reported` = `no`, its source
-  hasn't reported in that contest. Without a `reported` column, its votes confirm its source's zeros.
+  hasn't reported in that contest. Without a `reported` column, its votes confirm its source's
+  zeros.
 - The same write-in name twice in one source and contest is a repeated row, and stops the run.
 - A name that's just the prefix, with nothing after it, is a write-in row too.
 - A candidate with a `prefix` can't have `parties` at all, even `[""]`. Neither field can be `null`.

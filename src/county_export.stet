@@ -177,9 +177,14 @@ fn Sheet.enter(edit self, row: csv.Reader, county: Mapping) {
 
   place = @locate(row, county)
   count = parse_count(cell(row, "votes"), row.get("reported") else "yes")
-  name = cell(row, "candidate")
-  is_write_in = name != county.contests[place.contest].candidates[place.candidate].name
-  is_new = if is_write_in { @write_ins.add((place, name)) } else { @filled.add(place) }
+  candidate = county.contests[place.contest].candidates[place.candidate]
+  is_write_in = candidate.prefix() is not none and cell(row, "candidate") != candidate.name
+  is_new = if is_write_in {
+    @write_ins.add((place, cell(row, "candidate")))
+  } else {
+    @filled.add(place)
+  }
+
   if not is_new {
     fail InvalidRow { message: "an earlier row has the same source, contest, candidate and party" }
   }
