@@ -45,9 +45,11 @@ with each changed candidate's earlier and present sums.
   new.
 - A correction matches a setback if it names its contest's state id, and the precinct and method of
   one cell in its unit. A blank matches any, and the first matching line gives the reason.
-- A correction with a blank reason, or that matches no setback, is a mistake, so last night's file
-  can't linger. So is an earlier results.csv that the program couldn't have written for this county.
+- A correction with a blank reason, or that matches no setback, is a mistake. So is an earlier
+  results.csv with another header or county, a malformed or repeated row, or no final line ending.
   These exit with 1, even if a setback has no reason too.
+- A correction names no candidate or number, so last night's file also excuses a new setback in the
+  same place. Write a new one for each run.
 
 ## How units are found
 A *source* is one counting group's ballots of one ballot version. It covers the group's methods, in
@@ -84,8 +86,9 @@ With these rows, Write-in has 6 votes at the Town Hall, and Lee has 4:
     Town Hall,A,Governor,Write-in: Lee,,4,yes
 
 - A name that the contest lists always goes to that candidate, so a certified write-in keeps their
-  own figures. Any other that begins with the prefix, in the same case and with the same spaces, is
-  a *write-in row*. That includes a certified write-in's name if it's spelled another way.
+  own figures. Like any listed candidate, they need a row in every source, even with 0 votes.
+- Any other name that begins with the prefix, in the same case and with the same spaces, is a
+  *write-in row*. That includes a certified write-in's name if it's spelled another way.
 - A source may have any number of write-in rows, or none, but their `party` has to be blank. The
   candidate's own row is still expected. A unit isn't complete while that row, or a write-in row
   that the export has, is unreported.
@@ -126,65 +129,71 @@ listed, and nothing is written.
   being counted" lists the sources that each contest with no state id is waiting for.
 
 ## What's proved, and what's tested
-The rules are numbered as in [NOTES.md](NOTES.md). These are proved for every mapping and export
-that the program accepts:
+The rules are numbered as in [NOTES.md](NOTES.md). A *count* is one source's votes for one party
+line or write-in name. These are proved for every mapping and export that the program accepts:
 - **Sources.** There's exactly one for each ballot version that a group counts, with just the
-  precincts, methods and contests that the mapping gives it. Every version is counted in every
-  precinct that uses it.
-- **Rows.** Each row of the export lands once, on its own source, contest, candidate and party line,
-  with its votes and whether they're reported. A count that has no row is unreported. Without a
-  `reported` column, a row is reported just when it has a number and its source has a vote.
-- **Rule 12.** A name that the contest lists goes to that candidate. Any other goes to the one whose
-  prefix it begins with, as one more of that candidate's counts in its own source and contest. No
-  source has the same write-in name twice in a contest.
-- **Rule 1.** Each candidate's exported and withheld votes add up exactly to the votes in that
-  candidate's rows, including write-in rows.
-- **Rule 2.** Every source is in exactly one of a contest's units, along with all that overlap it.
-  A figure is the exact sum of a candidate's party lines and write-in rows in the unit's sources.
-- **Rule 3.** No unit could be split without dividing a source. None is empty, and no two overlap.
-- **Rule 4.** A unit is complete if and only if every count of every source in it is reported. A
-  figure is exported if and only if its unit is complete and its candidate has a state id.
-- **Rule 5, and the state's files.** Each row of results.csv has its candidate's exact votes if the
-  unit is complete, and otherwise a blank. A row of either file says `complete` just when its unit
-  is, and the `sources` and `reported` columns are right. In the state's contests, every unit has a
-  row in completeness.csv, and one in results.csv for each candidate with a state id. Neither file
-  has more rows than that.
-- **Rule 7.** Without a `reported` column, every source of a complete unit has a vote in some row.
-- **Rule 8, and the report.** If a candidate has any votes, the function that works out the three
-  numbers for "Votes received so far" gets them right, and they add up. The function that words a
-  total gives a plain number just when its counts are all reported, so `0` means reported zeros.
-  Those that gather the counts of a candidate, a party line or a candidate in one unit find an
-  unreported one just when there is one.
-- **Rule 9.** Applying the changes to the figures that were read from the earlier results.csv gives
-  exactly those that were read from this run's. Each figure that differs has one row in changes.csv,
-  with the right kind of change and both numbers, and no other figure has any.
-- **Rule 10.** With `--since`, a run saves only if each setback matches one of the corrections that
-  were read, and each of those matches a setback. The comparison refuses no other run. A setback's
-  row has the first matching line's reason, and any other row has a blank.
-- **Rule 11.** The texts that a run saves as results.csv and completeness.csv depend on nothing but
-  the mapping and the export.
-- **Saving.** The program writes files only through the library's call that saves a whole folder,
-  and never lets that call replace anything. A run saves only once its inputs are accepted, and
-  prints its summary after that. It returns 0 just when the save succeeded.
+  precincts, methods and contests that the mapping gives it. In every precinct that uses a version,
+  at least one group counts it.
+- **Rows.** Each row of the export is counted once, for its own source, contest, candidate and party
+  line. It's reported just when it has a number and is marked `yes`, or, without a `reported`
+  column, when it has a number and its source has a vote. A listed candidate's count that has no row
+  is unreported.
+- **Write-ins (rule 12).** A name that the contest lists goes to that candidate. Any other goes to
+  the one whose prefix it begins with. No source has the same write-in name twice in a contest.
+- **No vote is lost (rule 1).** Each candidate's exported and withheld votes add up exactly to the
+  votes in that candidate's rows, including write-in rows.
+- **No vote is shared out (rule 2).** Each of a contest's sources is in exactly one unit, along with
+  all that overlap it. A figure is the exact sum of the candidate's counts in the unit's sources.
+- **Units are as small as they can be (rule 3).** None could be split without dividing a source.
+  None is empty, and no two overlap.
+- **Complete units (rules 4 and 7).** A unit is complete just when all its counts are reported. A
+  figure is exported just when its unit is complete and its candidate has a state id. Without a
+  `reported` column, every source of a complete unit has a vote in some row.
+- **No false zeros for the state (rule 5).** A row of results.csv has its candidate's exact votes if
+  the unit is complete, and otherwise a blank.
+- **The state's files.** In the state's contests, every unit has a row in completeness.csv, and one
+  in results.csv for each candidate with a state id. There are no other rows. A row says `complete`
+  just when its unit is, and the `sources` and `reported` columns are right.
+- **Totals for the report (rule 8).** A total of received votes is a plain number just when all its
+  counts are reported, so `0` means reported zeros. For a candidate with any votes, the county
+  total, exported and withheld votes are right, and add up. Putting these totals in the right places
+  in the report is only tested.
+- **Changes (rule 9).** Applying changes.csv to the earlier figures gives exactly this run's. Each
+  figure that differs has one row, with the right kind of change and both numbers, and no other
+  figure has any.
+- **Setbacks (rule 10).** With `--since`, a run saves only if each setback matches a correction, and
+  each correction matches a setback. If they do, the comparison passes. A setback's row has the
+  first matching line's reason, and any other row has a blank.
+- **The options (rule 11).** Once the votes are in units, `--since` and `--corrections` have no
+  effect on results.csv or completeness.csv. That they have none before then is only tested.
+- **Saving.** The program only ever saves a whole folder, and never asks to replace anything. A run
+  saves only once its inputs are accepted, and prints its summary after that. It exits with 0 just
+  when the save succeeded.
+
+**The proofs can't know that a file is whole.** One that's cut short at the end of a line is
+accepted. If an export loses a write-in row that way, its unit can be complete with too few votes.
+If an earlier results.csv loses a row, that figure counts as `new`, and needs no reason even if it
+fell.
 
 The proofs start from what Stet's JSON and CSV readers return, and stop at the rows that are given
-to its CSV writer. They don't rule out a panic. These are only tested:
+to its CSV writer. They don't rule out a crash. These are only tested:
+- That the files named on the command line are the ones that are read, and are used unaltered.
 - That a valid mapping and export are accepted, the wording of each refusal, and the refusals that
   the list above doesn't need, such as a shared state id or a missing line ending.
 - The CSV files' headers and the order of their rows, that a unit's name gives its own precincts
   and methods, whether a row says `partial` or `unreported`, and the `waiting_for` column.
-- The summary line and the rest of the report, including the row and column that each number is put
-  in, that the other sections ask for the right totals, the votes in a party line's total, and what's
-  listed as still being counted or left out.
-- Rule 13, by the tests from before there were prefixes, and that no write-in name is saved.
+- The summary and the rest of the report, including the votes in a party line's total, the section
+  on changes, and what's listed as still being counted or left out.
+- That a mapping with no prefix gives the answers that it gave before there were prefixes (rule 13),
+  and that no write-in name is saved.
 - The warning about zeros, and the number of sources that it gives.
-- Reading a results.csv into figures and the corrections into lines, that the right files are read,
-  and the refusals of both. That this run's results.csv can be read back is checked on every
-  comparison.
-- The summary's second line, the report's section on changes, which exit code a refused comparison
-  gets, and the setbacks that it lists.
-- That each text is saved under its own file name, and rule 6, which is tried with kills, power
-  cuts, disk failures and two runs at once.
+- Reading the figures from a results.csv and the lines from the corrections, which rules 9 and 10
+  rely on, and refusing either file. That this run's results.csv can be read back is checked on
+  every comparison.
+- Which exit code a refused comparison gets, and the setbacks that it lists.
+- That each file is saved under its own name in the folder that you gave, and that they appear
+  together or not at all (rule 6). That's tried with kills, power cuts, disk failures and two runs
+  at once.
 
 The CSV files, the summary and every section of the report are compared with slow models, on
 generated counties whose groups, contests, candidates, party lines and write-in rows vary, with and
