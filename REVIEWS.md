@@ -57,3 +57,62 @@ The worst come first. Each starts from the files in example/, and exits with 0 a
    and give Reyes one vote at the School. `P2:poll` goes out complete in both contests, with 0 for
    Stone and for Okafor. The owner chose this rule, and README.md gives the limit. *Should the
    column be required where the tabulator has it?*
+
+## 2027-01-08, second review, at 03a3202
+**No bug was found.** Seven more gaps are listed for the owner. The six above still stand.
+
+### What was tried
+All of it was on the built program, and is what the review above left out.
+- 1,000 generated counties, each a chain of four runs with `--since` and corrections, against a new
+  independent model. Every section of report.txt, completeness.csv, the order and reasons in
+  changes.csv, the summary and the warning about zeros all agreed. That's 3,018 setbacks.
+- A disk error or a kill at each sync, rename, write and close of a real save, and then a retry.
+  The folder was always whole or absent. It also saved with no file locks, and with no rename that
+  refuses to replace.
+- Options in other orders and forms, folder names that are long, odd or not UTF-8, a shared folder
+  under four umasks, and closed or full output streams.
+- Blank, invisible and control characters in precincts and state ids, JSON that's doubled or nested
+  a million deep, stray CRs and NULs in the export, and line numbers after a reason of many lines.
+- Counties of 5,000 precincts in new shapes: regional groups in five orders, a version and a contest
+  for each precinct, a primary with 1,200 versions, 60 local contests, and countywide units with
+  1,000 candidates. A run took at most 10 seconds. Withdrawing every figure took at most 16 seconds
+  and 1.2 GB.
+
+### For the owner to decide
+The worst come first. Each starts from the files in example/. All but the last exit with 0 and
+nothing on standard error.
+
+7. **A precinct that's left off a group gives its votes to its neighbor.** Take P2 out of Mail's
+   `precincts`. The state gets `P1:mail,complete,reyes,361`, which has P2's mail votes in it, and
+   the summary is unchanged. The only warning is `P2:mail` under "Left out", at the end of the
+   report, where a precinct with no mail voting is listed too. *Should the mapping have to name the
+   cells that it means to leave out?*
+8. **A prefix takes a subtotal row too.** Give Write-in `"state_id": "scatter", "prefix":
+   "Write-in: "`. At the Town Hall, whose own row has 2, add `Write-in: M. Mouse` with 30 and
+   `Write-in: Total` with 32. The state gets `P1:poll,complete,scatter,64`, for 32 votes. That's the
+   ticket's rule, and no saved file shows the names. Before prefixes, such a row stopped the run.
+   *Does the tabulator print totals or rejected write-ins under the prefix?*
+9. **A figure that's withdrawn can come back lower with no reason.** Mark Stone's 190 at the Town
+   Hall `no`, and run with `--since` and the correction `GOV,P1,poll,Card reloaded`. Then run again
+   since that run, with 19, `yes` and no corrections. It saves `P1:poll,stone,new,,19,`. Renaming a
+   unit does the same in one run, and just listing P2 before P1 in `precincts` renames one. With
+   that, Stone's 205 changed to 20 and the correction `,P1,mail,Precincts reordered`, it saves
+   `P2:mail+P1:mail,stone,new,,20,` and says `0 lowered`. *Should the same cells in another order
+   be the same unit, and should a figure that returns be compared with its last number?*
+10. **`--since` doesn't watch withheld votes.** Change the Library Levy's 130 Yes votes at the
+    Firehouse to 13. Yes falls from 200 to 83, behind No's 130, but the run says `0 lowered` and
+    the report's "Changes since the earlier run" says `none`. The same goes for votes in a partial
+    unit. The ticket compares only results.csv. *Should local contests be compared too?*
+11. **A split precinct can go out complete with one version missing.** Add a version C for P1, with
+    Governor and the Library Levy, and give the Town Hall `"ballot_versions": ["A"]`. The mapping is
+    accepted, since Mail counts C. Governor's `P1:poll` is `complete` on version A alone, and "Left
+    out" says `none`. The slip shows only when a Town Hall row for C stops a later run. *Should the
+    report list a cell that lacks one of its precinct's versions?*
+12. **A reason can be a spreadsheet formula.** The correction `,,,=1+1` is accepted, and a reason
+    is copied as it's written. So one that begins with `=`, `+` or `-` may be read as a formula if
+    changes.csv is opened in a spreadsheet. *Does anyone open it that way?*
+13. **Exit 3 can leave a whole folder.** If the disk fails on the last sync, after the folder is in
+    place, the run exits with 3 and says only `OUT: it may or may not have been done`. The files
+    are there and right, and a retry says `already exists`. An uploader that watches for new folders
+    would send a run that the clerk thinks has failed, and `--since` would then name the wrong one.
+    *Should the message say to look in the folder?*
