@@ -694,3 +694,23 @@ test "a write-in row confirms its source's zeros only if it has a vote" with sce
     }
   })
 }
+
+test "a precinct that's left off a group doesn't give its votes to its neighbor" with scenarios {
+  with_tool(() => {
+    write_file("map", sample_mapping.replace(`["P1", "P2", "P3"] }`, `["P1", "P3"] }`))
+    expect_refusal("", 1, ["map: left_out has to name each cell that no group covers: P2:mail"])
+  })
+}
+
+test "a cell that the mapping means to leave out is in no unit, and is reported" with scenarios {
+  mail_only = one_ballot_mapping
+    .replace(`{"name": "School", "methods": ["poll"], "precincts": ["P2"]},`, "")
+    .replace(`"Elm",`, `"Elm", "left_out": ["P2:poll"],`)
+  with_sent("", with_school, () => {
+    rows = saved_text("export").lines().filter(row => not row.starts_with("School"))
+    write_file("export", "{rows.join("\n")}\n")
+    write_file("map", mail_only)
+    expect_summary("4 of 4 units complete, 65 votes exported, 0 withheld")
+    expect saved_text("out/report.txt").ends_with("no source covers\n  P2:poll\n")
+  })
+}
