@@ -18,6 +18,7 @@ data MappingFile {
   contests: List<Contest>,
   ballot_versions: List<BallotVersion>,
   counting_groups: List<CountingGroup>,
+  left_out: List<Text> = [],  // the cells that no group covers, such as P2:poll
 }
 
 data BallotVersion { name: Name, precincts: NameList, contests: NameList }

@@ -8,6 +8,7 @@ spec fn is_mapping_of(county: Mapping, file: MappingFile) -> Bool {
     and county.contests == file.contests
     and are_sources_of(county.sources, file.counting_groups, file)
     and counts_every_ballot(county.sources, file)
+    and names_what_it_leaves_out(file)
 }
 
 // Whether there's exactly one source for each version that each of the groups counts.
@@ -87,6 +88,34 @@ spec fn is_counted(version: Str, precinct: Str, sources: [Source], file: Mapping
       file.precincts.get(cell.precinct) is some(name) and name == precinct
     }
   }
+}
+
+// Whether `left_out` names each cell that no group covers, once, and nothing else.
+spec fn names_what_it_leaves_out(file: MappingFile) -> Bool {
+  has_no_repeats(file.left_out)
+    and every precinct in file.precincts {
+      every method in file.methods {
+        is_covered(precinct, method, file)
+          or any entry in file.left_out { is_name_of(entry, precinct, method) }
+      }
+    }
+    and every entry in file.left_out { is_uncovered_cell(entry, file) }
+}
+
+spec fn is_uncovered_cell(name: [u8], file: MappingFile) -> Bool {
+  any precinct in file.precincts {
+    any method in file.methods {
+      is_name_of(name, precinct, method) and not is_covered(precinct, method, file)
+    }
+  }
+}
+
+spec fn is_covered(precinct: Str, method: Str, file: MappingFile) -> Bool {
+  any group in file.counting_groups { group.precincts.has(precinct) and group.methods.has(method) }
+}
+
+spec fn is_name_of(name: [u8], precinct: [u8], method: [u8]) -> Bool {
+  name == precinct + ":" + method
 }
 
 spec fn have_distinct_names(sources: [Source]) -> Bool {
