@@ -1,9 +1,10 @@
 # Notes
 
 A *source* is one counting group's ballots of one ballot version. A *cell* is one state precinct
-and one voting method. A *unit* is a set of cells that the state gets one figure for. A *setback* is a
-figure that's lowered or withdrawn since an earlier run. A *write-in row* is a row of the export
-whose name the contest doesn't list, and that a candidate's `prefix` takes.
+and one voting method, and it's *uncovered* if no group lists both. A *unit* is a set of cells that
+the state gets one figure for. A *setback* is a figure that's lowered or withdrawn since an earlier
+run. A *write-in row* is a row of the export whose name the contest doesn't list, and that a
+candidate's `prefix` takes.
 
 ## Open questions
 None.
@@ -26,7 +27,9 @@ None.
 11. `--since` and `--corrections` never alter results.csv or completeness.csv.
 12. A write-in row adds to its one candidate, in its own contest and source. A name that the contest
     lists is never taken by a prefix.
-13. A mapping with no prefix gives exactly the answers that it gave before there were prefixes.
+13. A mapping with no prefix gives exactly the answers that it gave before there were prefixes,
+    except where a later rule refuses the run.
+14. No saved run has an uncovered cell that its mapping doesn't name.
 
 ## Other rules
 - The county's total for a candidate is the sum of the export's rows.
@@ -51,9 +54,9 @@ None.
   some version in a precinct that uses it, or a group's precincts and listed versions don't agree.
 - Contests can't share a state id, and nor can a contest's candidates. A contest has one if and only
   if at least one of its candidates does.
-- A cell that no source covers, such as the polls of a mail-only precinct, is in no unit. The report
-  lists it. If sources cover it in just some of its precinct's contests, the report lists it with
-  the state's contests that lack it.
+- An uncovered cell is in no unit, and the report lists it. If sources cover a cell in just some of
+  its precinct's contests, the report lists it with the state's contests that lack it.
+- `left_out` may be empty, and in any order, but it can't be `null`.
 - The summary counts a unit once for each contest that the state takes.
 - The sums in "Changes since the earlier run" are of figures for the state, and not of received
   votes. So they're plain numbers, like the Exported column, even while other units are out.

@@ -67,9 +67,20 @@ This is JSON, written before the election. Start from [the example](example/mapp
 | a contest's `candidates` | Each has the county's `name`, a `state_id`, and either any `parties` whose lines they're on or a `prefix` for write-ins. |
 | `ballot_versions` | Each has a `name`, the `precincts` that use it and the `contests` on it. |
 | `counting_groups` | Each has a `name`, `methods` and `precincts`. Add `ballot_versions` if it counts only some of those that its precincts use. |
+| `left_out` | The cells that no group covers, if there are any, as in `["P2:poll"]`. |
 
 Leave out the `state_id` of a contest or a candidate that the state doesn't take, such as a local
 question or scattered write-ins. Those votes are withheld.
+
+### Cells that no group covers
+A *cell* is one precinct and one method. It's *uncovered* if no group lists both, as with the polls
+of a mail-only precinct. But a precinct that's left off a group by mistake looks the same, and its
+votes would go to its neighbor. So `left_out` has to name each uncovered cell once, and nothing
+else, or the mapping is refused.
+
+This can't catch a precinct that's left off one group while another covers the same cell, as the
+Drop Box does for `P3:mail`, even for just one ballot version. Nor can it tell that a cell in
+`left_out` really has no votes.
 
 ### Write-in names that you can't list in advance
 Some tabulators move each write-in that's been read to a row of its own, such as
@@ -134,6 +145,7 @@ line or write-in name. These are proved for every mapping and export that the pr
 - **Sources.** There's exactly one for each ballot version that a group counts, with just the
   precincts, methods and contests that the mapping gives it. In every precinct that uses a version,
   at least one group counts it.
+- **Uncovered cells (rule 14).** `left_out` names each uncovered cell once, and nothing else.
 - **Rows.** Each row of the export is counted once, for its own source, contest, candidate and party
   line. It's reported just when it has a number and is marked `yes`, or, without a `reported`
   column, when it has a number and its source has a vote. A listed candidate's count that has no row

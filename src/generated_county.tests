@@ -110,6 +110,19 @@ fn Contest.json(self, id: Int) -> Text {
     """
 }
 
+fn County.left_out(self) -> List<Text> {
+  var cells = List<Text>()
+  for method in 0..method_count {
+    for precinct in 0..precinct_count {
+      is_covered =
+        @groups().any(group => group.precincts.has(precinct) and group.methods.has(method))
+      if not is_covered { cells.push("\"P{precinct}:M{method}\"") }
+    }
+  }
+
+  cells
+}
+
 pub fn County.mapping_json(self) -> Text {
   contests = List.filled_by(@contests.size, at => @contests[at].json(at))
   versions = [0, 1, federal].map(version => """
@@ -132,7 +145,8 @@ pub fn County.mapping_json(self) -> Text {
     \{"county": "C", "precincts": ["P0", "P1", "P2", "P3"], "methods": ["M0", "M1"],
       "contests": [{contests.join(",")}],
       "ballot_versions": [{versions.join(",")}],
-      "counting_groups": [{groups.join(",")}]}
+      "counting_groups": [{groups.join(",")}],
+      "left_out": [{@left_out().join(",")}]}
     """
 }
 

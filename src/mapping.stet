@@ -69,6 +69,7 @@ fn Mapping.new(file: MappingFile) -> Mapping {
   _ = Names("counting group", file.counting_groups.map(group => group.name))
   sources = ballots.all_sources(file.counting_groups)
   check_every_ballot_is_counted(file, sources)
+  check_left_out(file)
   Mapping {
     county_name: file.county,
     precincts: file.precincts,
@@ -291,4 +292,65 @@ fn check_every_ballot_is_counted(file: MappingFile, sources: [Source]) {
       }
     }
   }
+}
+
+// A precinct that's left off a group by mistake would have its votes sent as its neighbor's. So the
+// mapping has to say which cells it means to leave out.
+fn check_left_out(file: MappingFile) {
+  claim succeeds == names_what_it_leaves_out(file)
+
+  _ = Names("the left_out entry", file.left_out)
+  uncovered = uncovered_cells(file)
+  named = Set.of(file.left_out)
+  wrong = file.left_out.filter(entry => not uncovered.has(entry))
+  unnamed = uncovered.keys().filter(cell => not named.has(cell))
+  if wrong.is_empty() and unnamed.is_empty() { return }
+
+  var mistakes = wrong.map(entry => "left_out lists \"{entry}\", which isn't an uncovered cell")
+  if not unnamed.is_empty() {
+    mistakes.push("left_out has to name each cell that no group covers: {unnamed.join(", ")}")
+  }
+
+  fail InvalidMapping { message: mistakes.join("; ") }
+}
+
+// Their names, in the state's order.
+fn uncovered_cells(file: MappingFile) -> Set<Text> {
+  claim every name in result { is_uncovered_cell(name, file) }
+  claim every precinct in file.precincts {
+    has_uncovered_cells(result.keys(), precinct, file.methods, file)
+  }
+
+  covered_by_method = file.methods.map(method => precincts_covered(method, file))
+  var names = Set<Text>()
+  for done, precinct in file.precincts {
+    invariant every name in names { is_uncovered_cell(name, file) }
+    invariant every each in file.precincts[..done] {
+      has_uncovered_cells(names.keys(), each, file.methods, file)
+    }
+
+    for at, method in file.methods {
+      invariant every name in names { is_uncovered_cell(name, file) }
+      invariant every each in file.precincts[..done] {
+        has_uncovered_cells(names.keys(), each, file.methods, file)
+      }
+
+      invariant has_uncovered_cells(names.keys(), precinct, file.methods[..at], file)
+
+      if not covered_by_method[at].has(precinct) { _ = names.add("{precinct}:{method}") }
+    }
+  }
+
+  names
+}
+
+fn precincts_covered(method: Name, file: MappingFile) -> Set<Text> {
+  claim every precinct: Text { result.has(precinct) == is_covered(precinct, method, file) }
+
+  var precincts = Set<Text>()
+  for group in file.counting_groups {
+    if group.methods.has(method) { precincts.extend(group.precincts) }
+  }
+
+  precincts
 }

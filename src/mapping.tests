@@ -72,6 +72,29 @@ test "a mapping that leaves ballots out is refused" {
   }
 }
 
+// No group covers this county's early voting.
+fn problem_leaving_out(entries: Str) -> Text {
+  problem_after(`["poll", "mail"]`, `["poll", "mail", "early"], "left_out": [` + entries + "]")
+}
+
+test "left_out has to name every uncovered cell, in any order" {
+  unnamed = "left_out has to name each cell that no group covers"
+  expect problem_leaving_out(`"P3:early", "P1:early", "P2:early"`) == "none"
+  expect problem_leaving_out("") == "{unnamed}: P1:early, P2:early, P3:early"
+  expect problem_leaving_out(`"P2:early"`) == "{unnamed}: P1:early, P3:early"
+  expect problem_leaving_out(`"P1:early", "P2:early", "P3:erly"`)
+    == `left_out lists "P3:erly", which isn't an uncovered cell; ` + "{unnamed}: P3:early"
+}
+
+test "left_out can't repeat a cell, or name anything but an uncovered one" {
+  uncovered = `"P1:early", "P2:early", "P3:early"`
+  expect problem_leaving_out(uncovered + `, "P2:early"`)
+    == `the left_out entry "P2:early" is listed twice`
+  entry = each("P1:poll", "P9:early", "P1", "p1:early", "P1: early", "P1:early+P2:early", "")
+  expect problem_leaving_out("{uncovered}, \"{entry}\"")
+    == "left_out lists \"{entry}\", which isn't an uncovered cell"
+}
+
 test "a group's precincts and versions have to agree" {
   expect problem_after(mail_group, mail_group + `"ballot_versions": ["A"],`)
     == `counting group "Mail" has no ballot version for "P3"`

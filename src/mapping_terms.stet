@@ -94,12 +94,20 @@ spec fn is_counted(version: Str, precinct: Str, sources: [Source], file: Mapping
 spec fn names_what_it_leaves_out(file: MappingFile) -> Bool {
   has_no_repeats(file.left_out)
     and every precinct in file.precincts {
-      every method in file.methods {
-        is_covered(precinct, method, file)
-          or any entry in file.left_out { is_name_of(entry, precinct, method) }
-      }
+      has_uncovered_cells(file.left_out, precinct, file.methods, file)
     }
     and every entry in file.left_out { is_uncovered_cell(entry, file) }
+}
+
+spec fn has_uncovered_cells(
+  names: [Text],
+  precinct: Str,
+  methods: [Text],
+  file: MappingFile,
+) -> Bool {
+  every method in methods {
+    is_covered(precinct, method, file) or any name in names { is_name_of(name, precinct, method) }
+  }
 }
 
 spec fn is_uncovered_cell(name: [u8], file: MappingFile) -> Bool {
@@ -111,7 +119,10 @@ spec fn is_uncovered_cell(name: [u8], file: MappingFile) -> Bool {
 }
 
 spec fn is_covered(precinct: Str, method: Str, file: MappingFile) -> Bool {
-  any group in file.counting_groups { group.precincts.has(precinct) and group.methods.has(method) }
+  any group in file.counting_groups {
+    any listed in group.precincts { listed == precinct }
+      and any listed in group.methods { listed == method }
+  }
 }
 
 spec fn is_name_of(name: [u8], precinct: [u8], method: [u8]) -> Bool {

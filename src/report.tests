@@ -66,7 +66,10 @@ test "a source that mixes methods is named, in just the contests that it affects
 }
 
 test "a method that no group counts is listed" {
-  with_early = sample_mapping.replace(`["poll", "mail"]`, `["poll", "mail", "early"]`)
+  with_early = sample_mapping.replace(
+    `["poll", "mail"]`,
+    `["poll", "mail", "early"], "left_out": ["P1:early", "P2:early", "P3:early"]`,
+  )
   expect report_on("", with_early).ends_with("covers\n  P1:early\n  P2:early\n  P3:early\n")
 }
 

@@ -12,6 +12,7 @@ test "a unit is placed by its first cell, even if its last source brings that ce
   text = sample_mapping
     .replace(`["mail"], "precincts": ["P3"]`, `["mail"], "precincts": ["P2", "P1"]`)
     .replace(`["P1", "P2", "P3"] }`, `["P2"] }`)
+    .replace(`"Alder",`, `"Alder", "left_out": ["P3:mail"],`)
   expect completeness_rows(text).filter(row => row[1] == "GOV").map(row => row[2])
     == ["P1:poll", "P1:mail+P2:mail", "P2:poll", "P3:poll"]
 }
