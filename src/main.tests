@@ -13,6 +13,8 @@ const sample_export: Str = embed "../example/export.csv"
 const expected_results: Str = embed "../example/expected/results.csv"
 const expected_completeness: Str = embed "../example/expected/completeness.csv"
 const expected_report: Str = embed "../example/expected/report.txt"
+const second_export: Str = embed "../example/second-run/export.csv"
+const second_corrections: Str = embed "../example/second-run/corrections.csv"
 const empty_export = "counting_group,ballot_version,contest,candidate,votes\n"
 
 fn with_tool(scene: fn()) {
@@ -712,5 +714,34 @@ test "a cell that the mapping means to leave out is in no unit, and is reported"
     write_file("map", mail_only)
     expect_summary("4 of 4 units complete, 65 votes exported, 0 withheld")
     expect saved_text("out/report.txt").ends_with("no source covers\n  P2:poll\n")
+  })
+}
+
+const already_used = "that reason was already used for a setback there, in the earlier run"
+
+test "last night's reason doesn't excuse tonight's mistake" with scenarios {
+  with_tool(() => {
+    expect run_command("map export first").exit_code == 0
+    write_file("export", second_export)
+    write_file("why.csv", second_corrections)
+    expect run_command("map export sent --since first --corrections why.csv").exit_code == 0
+    write_file("export", second_export.replace("REP,190", "REP,19"))
+    expect_refusal(with_corrections, 1, ["why.csv: line 2: {already_used}"])
+  })
+}
+
+const sent_changes = changes_header + "Elm,GOV,P1:poll,reyes,lowered,14,12,Hand recount\n"
+
+test "a used reason is refused, but another wording or place is accepted" with scenarios {
+  sent = sent_results.replace("stone,7", "stone,9")
+  with_sent(sent, ["9,3,7,0,15", "19,1,0,0,18", "11,1,9,0,9"], () => {
+    write_file("sent/changes.csv", sent_changes)
+    write_corrections("GOV,P1,poll,Hand recount\n")
+    expect_refusal(with_corrections, 1, ["why.csv: line 2: {already_used}"])
+    write_corrections("GOV,P1,poll,Recount by the board\nGOV,P2,poll,Hand recount\n")
+    expect run_command("map export out {with_corrections}") == CommandResult {
+      stdout: "Elm: 6 of 6 units complete, 102 votes exported, 0 withheld\n"
+        + "Since the earlier run: 0 new, 0 raised, 2 lowered, 0 withdrawn\n",
+    }
   })
 }
