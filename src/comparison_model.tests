@@ -61,6 +61,14 @@ pub fn random_lines(earlier: Str, present: Str, edit rng: random.Rng) -> List<Li
   lines.filter(line => found.any(difference => line.matches(difference)))
 }
 
+// Lines with which the run saves.
+pub fn sufficient_lines(earlier: Str, present: Str, edit rng: random.Rng) -> List<Line> {
+  lines =
+    random_lines(earlier, present, edit rng) + [Line { contest: "", precinct: "", method: "" }]
+  found = differences(figures_in(earlier), figures_in(present))
+  lines.filter(line => found.any(difference => line.matches(difference)))
+}
+
 // Each line's reason is its position.
 pub fn corrections_csv(lines: [Line]) -> Text {
   var text = "contest,precinct,method,reason\n"
@@ -71,15 +79,34 @@ pub fn corrections_csv(lines: [Line]) -> Text {
   text
 }
 
+// Whether the earlier changes.csv has a setback that the line matches, with the line's reason.
+fn Line.was_used(self, reason: Str, earlier_changes: Str) -> Bool {
+  earlier_changes.lines().any(row => {
+    cells = row.split(',').list()
+    figure = Figure { contest: cells[1], unit: cells[2], candidate: cells[3], votes: 0 }
+    cells[7] == reason and @matches(Difference { figure, kind: cells[4], was: none, now: none })
+  })
+}
+
 pub type Outcome =
   | refused(exit_code: Int, message_count: Size)
   | saved(changes_csv: Text, summary: Text, report_rows: List<Text>)
 
-pub fn outcome(county: County, earlier_csv: Str, present_csv: Str, lines: [Line]) -> Outcome {
+pub fn outcome(
+  county: County,
+  earlier_csv: Str,
+  earlier_changes: Str,
+  present_csv: Str,
+  lines: [Line],
+) -> Outcome {
   (earlier, present) = (figures_in(earlier_csv), figures_in(present_csv))
   found = differences(earlier, present)
-  unused = lines.count(line => not found.any(difference => line.matches(difference)))
-  if unused > 0 { return :refused(1, unused) }
+  var mistakes = lines.count(line => not found.any(difference => line.matches(difference)))
+  for at, line in lines {
+    if line.was_used("{at}", earlier_changes) { mistakes += 1 }
+  }
+
+  if mistakes > 0 { return :refused(1, mistakes) }
   unexplained = found.count(each => each.is_setback() and not lines.any(line => line.matches(each)))
   if unexplained > 0 { return :refused(4, unexplained) }
 
