@@ -30,6 +30,7 @@ None.
 13. A mapping with no prefix gives exactly the answers that it gave before there were prefixes,
     except where a later rule refuses the run.
 14. No saved run has an uncovered cell that its mapping doesn't name.
+15. No saved run reuses a correction that the earlier changes.csv shows.
 
 ## Other rules
 - The county's total for a candidate is the sum of the export's rows.
@@ -62,8 +63,13 @@ None.
   votes. So they're plain numbers, like the Exported column, even while other units are out.
 - An earlier results.csv is also refused if an id is blank or has a control character, a unit names
   a cell twice, or its votes don't add up in 64 bits. Its rows aren't checked against the mapping.
-- CR LF, a byte-order mark and empty lines are accepted in an earlier results.csv, as in the export.
+- A row of an earlier changes.csv is malformed if its ids or unit would be in a results.csv, its
+  `change` doesn't follow from `was` and `now`, or it's a setback with no reason or another change
+  with one. A repeated row is accepted. The file isn't checked against the results.csv beside it.
+- CR LF, a byte-order mark and empty lines are accepted in an earlier run's files, as in the export.
 - A correction's contest, precinct or method is blank only if it's empty. Spaces match nothing.
-- A correction that matches a setback is no mistake, even if an earlier line gives the reason, or
-  is the same line. A reason is copied as it's written.
+- A correction that matches a setback is no mistake just because an earlier line gives the reason,
+  or is the same line. A reason is copied as it's written.
+- A reused correction is refused even if no setback would get its reason. If it matches none, both
+  mistakes are listed.
 - A run with an unexplained setback exits with 4 even if its folder's name is taken.

@@ -48,8 +48,13 @@ with each changed candidate's earlier and present sums.
 - A correction with a blank reason, or that matches no setback, is a mistake. So is an earlier
   results.csv with another header or county, a malformed or repeated row, or no final line ending.
   These exit with 1, even if a setback has no reason too.
-- A correction names no candidate or number, so last night's file also excuses a new setback in the
-  same place. Write a new one for each run.
+- Write new corrections for each run. With `--corrections`, the earlier folder's changes.csv is read
+  too, if it has one. A correction that matches a setback there, and has exactly that setback's
+  reason, is `already used`, and exits with 1. So does a changes.csv with another header or county,
+  a malformed row or no final line ending. One that can't be read exits with 2. These outrank 4 too.
+- That check looks back just one run, at the reasons that its changes.csv shows. Another wording is
+  accepted, even another capital, and so is another place. A correction names no candidate or
+  number, so it still excuses every setback that it matches in its own run.
 
 ## How units are found
 A *source* is one counting group's ballots of one ballot version. It covers the group's methods, in
@@ -173,8 +178,9 @@ line or write-in name. These are proved for every mapping and export that the pr
 - **Changes (rule 9).** Applying changes.csv to the earlier figures gives exactly this run's. Each
   figure that differs has one row, with the right kind of change and both numbers, and no other
   figure has any.
-- **Setbacks (rule 10).** With `--since`, a run saves only if each setback matches a correction, and
-  each correction matches a setback. If they do, the comparison passes. A setback's row has the
+- **Setbacks (rules 10 and 15).** With `--since`, a run saves only if each setback matches a
+  correction, each correction matches a setback, and none matches a setback that was read from the
+  earlier changes.csv and has its reason. If so, the comparison passes. A setback's row has the
   first matching line's reason, and any other row has a blank.
 - **The options (rule 11).** Once the votes are in units, `--since` and `--corrections` have no
   effect on results.csv or completeness.csv. That they have none before then is only tested.
@@ -199,9 +205,9 @@ to its CSV writer. They don't rule out a crash. These are only tested:
 - That a mapping with no prefix gives the answers that it gave before there were prefixes (rule 13),
   and that no write-in name is saved.
 - The warning about zeros, and the number of sources that it gives.
-- Reading the figures from a results.csv and the lines from the corrections, which rules 9 and 10
-  rely on, and refusing either file. That this run's results.csv can be read back is checked on
-  every comparison.
+- Reading the figures from a results.csv, the setbacks from a changes.csv and the lines from the
+  corrections, which rules 9, 10 and 15 rely on, and refusing any of those files. That this run's
+  results.csv can be read back is checked on every comparison.
 - Which exit code a refused comparison gets, and the setbacks that it lists.
 - That each file is saved under its own name in the folder that you gave, and that they appear
   together or not at all (rule 6). That's tried with kills, power cuts, disk failures and two runs
@@ -209,8 +215,8 @@ to its CSV writer. They don't rule out a crash. These are only tested:
 
 The CSV files, the summary and every section of the report are compared with slow models, on
 generated counties whose groups, contests, candidates, party lines and write-in rows vary, with and
-without the `reported` column. For `--since`, those are pairs of runs with generated corrections,
-with and without a change of mapping.
+without the `reported` column. For `--since`, those are two or three runs with generated
+corrections, with and without a change of mapping.
 
 That the votes fit in 64 bits is checked at run time, and an export with more is refused. A county
 of 5,000 precincts and 2.4 million rows takes about 2 seconds and 300 MB. Comparing two of its runs

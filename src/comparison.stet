@@ -1,9 +1,13 @@
 // What has changed since an earlier run, once it's known that the run may be saved.
 import csv
 import ./changes { Change }
-import ./corrections { Correction, Reason }
+import ./corrections { Correction, Reason, UsedReason }
 import ./figures { FigureId, Figures }
 import ./tally { Votes }
+
+pub const changes_columns: List<Text> = [
+  "county", "contest", "unit", "candidate", "change", "was", "now", "reason",
+]
 
 // The writers take nothing but this, and no other module can make or change one.
 pub type Comparison {
@@ -12,6 +16,7 @@ pub type Comparison {
   pub readonly changes: List<Change>,
   reasons: List<Reason?>,  // by change
   pub readonly given: ProofOnly<List<Correction>>,
+  pub readonly used_before: ProofOnly<List<UsedReason>>,
 }
   claim changes.are_differences(@changes, @earlier, @present)
   claim corrections.are_reasons_for(@reasons, @changes, @given)
@@ -19,23 +24,32 @@ pub type Comparison {
   // No figure that the state has can shrink or vanish, unless a correction is about it.
   claim excuses_every_loss(@given, @earlier, @present)
 
-pub type Refusal = unused(List<Correction>) | unexplained(List<Change>)
+  // Nor can it be excused by a correction that the earlier run has already used.
+  claim reuses_nothing(@given, @used_before)
+
+pub type Refusal =
+  | mistaken(reused: List<Correction>, unused: List<Correction>)
+  | unexplained(List<Change>)
 
 pub fn Comparison.new(
   take earlier: Figures,
   take present: Figures,
   given: [Correction],
+  used_before: [UsedReason],
 ) -> Comparison {
   claim if succeeds {
     identical(result.earlier, old earlier)
       and identical(result.present, old present)
       and result.given == given
+      and result.used_before == used_before
   }
 
-  // A run is stopped just when a line matches no setback, or else a setback matches no line.
-  spec are_all_used = excuses_only_losses(given, old earlier, old present)
-  claim (fails Refusal.unused(_)) == not are_all_used
-  claim succeeds == (are_all_used and excuses_every_loss(given, old earlier, old present))
+  // A run is stopped just when a line is reused or matches no setback, or else a setback matches no
+  // line.
+  spec are_lines_right =
+    reuses_nothing(given, used_before) and excuses_only_losses(given, old earlier, old present)
+  claim (fails Refusal.mistaken(_, _)) == not are_lines_right
+  claim succeeds == (are_lines_right and excuses_every_loss(given, old earlier, old present))
 
   found = changes.between(earlier, present)
 
@@ -46,9 +60,11 @@ pub fn Comparison.new(
   }
 
   explained = corrections.explain(found, given)
-  if not explained.unused.is_empty() {
-    prove explained.unused.has(explained.unused[0])
-    fail Refusal.unused(explained.unused)
+  reused = corrections.find_reused(given, used_before)
+  if not reused.is_empty() or not explained.unused.is_empty() {
+    prove reused.is_empty() or reused.has(reused[0])
+    prove explained.unused.is_empty() or explained.unused.has(explained.unused[0])
+    fail Refusal.mistaken(reused, explained.unused)
   }
 
   var unexplained = List<Change>()
@@ -67,6 +83,7 @@ pub fn Comparison.new(
     changes: found,
     reasons: explained.reasons,
     given: proof_only(given),
+    used_before: proof_only(used_before),
   }
 }
 
@@ -80,7 +97,7 @@ pub fn Comparison.changes_csv(self, county_name: Str) -> Text {
   claim if succeeds { rows_written() == @changes.size }
 
   var out = csv.Writer.for_programs(',', line_ending: :lf)
-  out.write_row(["county", "contest", "unit", "candidate", "change", "was", "now", "reason"])
+  out.write_row(changes_columns)
   for at, change in @changes {
     invariant rows_written() == at
 
@@ -124,6 +141,12 @@ spec fn excuses_only_losses(given: [Correction], earlier: Figures, present: Figu
     any id, was in earlier {
       not is_kept(id, was, present) and corrections.covers(correction.scope, id)
     }
+  }
+}
+
+spec fn reuses_nothing(given: [Correction], used_before: [UsedReason]) -> Bool {
+  every correction in given {
+    not corrections.is_reused(correction.scope, correction.reason, used_before)
   }
 }
 

@@ -80,6 +80,33 @@ fn index_scopes(corrections: [Correction]) -> Map<Scope, Size> {
   first_with
 }
 
+// A setback in the earlier run, and the reason that it was given.
+pub data UsedReason { id: FigureId, reason: Reason }
+
+// The lines that give an earlier setback's reason again, for the same place.
+pub fn find_reused(corrections: [Correction], used: [UsedReason]) -> List<Correction> {
+  claim every correction: Correction {
+    result.has(correction)
+      == (corrections.has(correction) and is_reused(correction.scope, correction.reason, used))
+  }
+
+  given = Set.of(corrections.map(correction => (correction.scope, correction.reason)))
+  var reused = Set<(Scope, Reason)>()
+  for at, earlier in used {
+    invariant every scope: Scope {
+      every reason: Reason {
+        reused.has((scope, reason))
+          == (given.has((scope, reason)) and is_reused(scope, reason, used[..at]))
+      }
+    }
+
+    matching = scopes_of(earlier.id).map(scope => (scope, earlier.reason))
+    reused.extend(matching.filter(line => given.has(line)))
+  }
+
+  corrections.filter(correction => reused.has((correction.scope, correction.reason)))
+}
+
 // Every scope that matches this figure.
 fn scopes_of(id: FigureId) -> List<Scope> {
   claim every scope: Scope { result.has(scope) == covers(scope, id) }
@@ -127,6 +154,10 @@ pub spec fn matches(scope: Scope, change: Change) -> Bool {
 
 pub spec fn is_used(scope: Scope, changes: [Change]) -> Bool {
   any change in changes { matches(scope, change) }
+}
+
+pub spec fn is_reused(scope: Scope, reason: Reason, used: [UsedReason]) -> Bool {
+  any earlier in used { earlier.reason == reason and covers(scope, earlier.id) }
 }
 
 pub spec fn are_reasons_for(

@@ -65,3 +65,14 @@ test "a new or raised figure gets no reason, and doesn't make a line used" {
   expect explain([change_in("P1:poll", none, 0), change_in("P2:poll", 1, 2)], corrections)
     == Explanation { reasons: [none, none], unused: corrections }
 }
+
+test "a line is reused if it matches an earlier setback, and has exactly that one's reason" {
+  used = [
+    UsedReason { id: change_in("P1:poll+P2:mail", 2, 1).id, reason: "Recount" },
+    UsedReason { id: change_in("P3:poll", 2, 1).id, reason: "Reloaded" },
+  ]
+  fresh =
+    "GOV,P1,poll,recount\nGOV,P1,poll,Recount \nJDG,,,Recount\n,P1,mail,Recount\n,P3,,Recount\n"
+  reused = "GOV,P1,poll,Recount\n,,mail,Recount\n,,,Reloaded\n,,,Reloaded\n"
+  expect find_reused(parse(header + fresh + reused), used).map(line => line.line) == [7, 8, 9, 10]
+}

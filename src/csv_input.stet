@@ -23,6 +23,11 @@ pub fn column_mistakes(columns: [Text], required: [Text], optional: [Text] = [])
     + unknown.map(name => "unknown column \"{name}\"")
 }
 
+// A file that the program wrote has just its own columns, in order.
+pub fn header_mistakes(columns: [Text], expected: [Text]) -> List<Text> {
+  if columns == expected { [] } else { ["the header isn't {expected.join(",")}"] }
+}
+
 pub fn cell(row: csv.Reader, column: Str) -> Str {
   row.get(column) else panic("the columns were checked")
 }

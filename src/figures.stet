@@ -29,30 +29,30 @@ pub fn sums_by_candidate(figures: Figures) -> Map<CandidateId, Int> {
 // changed since then, so nothing else in the file has to agree with it.
 pub fn parse(text: Str, county_name: Str) -> Figures {
   var figures: Figures = Map(), blanks = Set<FigureId>(), total_votes = 0
-  csv_input.read_rows(text, header_mistakes, row => {
-    id = parse_id(row, county_name)
-    if figures.has(id) or blanks.has(id) {
-      fail InvalidRow { message: "an earlier row has the same contest, unit and candidate" }
-    }
+  csv_input.read_rows(
+    text,
+    names => csv_input.header_mistakes(names, results_columns),
+    row => {
+      id = parse_id(row, county_name)
+      if figures.has(id) or blanks.has(id) {
+        fail InvalidRow { message: "an earlier row has the same contest, unit and candidate" }
+      }
 
-    if parse_votes(cell(row, "status"), cell(row, "votes")) is some(votes) {
-      // An export with more is refused too. So no later sum can overflow.
-      total_votes = total_votes.checked_add(votes)
-        else fail InvalidRow { message: "there are too many votes to add up" }
-      figures[id] = votes
-    } else {
-      _ = blanks.add(id)
-    }
-  })
+      if parse_votes(cell(row, "status"), cell(row, "votes")) is some(votes) {
+        // An export with more is refused too. So no later sum can overflow.
+        total_votes = total_votes.checked_add(votes)
+          else fail InvalidRow { message: "there are too many votes to add up" }
+        figures[id] = votes
+      } else {
+        _ = blanks.add(id)
+      }
+    },
+  )
 
   figures
 }
 
-fn header_mistakes(columns: [Text]) -> List<Text> {
-  if columns == results_columns { [] } else { ["the header isn't {results_columns.join(",")}"] }
-}
-
-fn parse_id(row: csv.Reader, county_name: Str) -> FigureId {
+pub fn parse_id(row: csv.Reader, county_name: Str) -> FigureId {
   county = cell(row, "county")
   if county != county_name {
     fail InvalidRow { message: "the county is \"{county}\", not \"{county_name}\"" }

@@ -5,7 +5,8 @@ import io
 import system
 import ./changes { Change }
 import ./comparison { Comparison }
-import ./corrections { Correction }
+import ./corrections { Correction, UsedReason }
+import ./earlier_changes
 import ./figures
 import ./mapping
 import ./remodel
@@ -48,10 +49,12 @@ const unexplained_setback: u8 = 4
 
 data Failure { exit_code: u8, messages: List<Text> } where exit_code != 0
 
+fn unreadable(error: io.Error) -> Failure {
+  Failure { exit_code: read_failed, messages: ["{error.unquoted()}"] }
+}
+
 fn read_text(file: Path) -> Text {
-  io.read_text(file) catch e {
-    fail Failure { exit_code: read_failed, messages: ["{e.unquoted()}"] }
-  }
+  io.read_text(file) catch e { fail unreadable(e) }
 }
 
 // The folder appears whole or not at all, so nobody sees one run's results with another's report.
@@ -114,6 +117,29 @@ fn read_corrections(file: cli.File) -> List<Correction> {
   corrections.parse(text) catch e { fail invalid(file.text(), e.messages) }
 }
 
+fn name_in(folder: cli.File, name: Str) -> Text { "{folder.text().trim_suffix("/")}/{name}" }
+
+// A run without --since saved no changes.csv. A broken link isn't taken for that.
+fn read_used_reasons(folder: cli.File, county_name: Str) -> List<UsedReason> {
+  claim if succeeds {
+    io.exists returned false or any read_text returned text {
+      earlier_changes.parse(text, county_name) returns used and result == used
+    }
+  }
+
+  file: Path = "{folder.path()}/changes.csv"
+  is_there = io.exists(file) catch e { fail unreadable(e) }
+  if not is_there { return [] }
+  text = read_text(file)
+  earlier_changes.parse(text, county_name) catch e {
+    fail invalid(name_in(folder, "changes.csv"), e.messages)
+  }
+}
+
+fn describe_mistakes(lines: [Correction], mistake: Str) -> List<Text> {
+  lines.map(correction => "line {correction.line}: {mistake}")
+}
+
 // This run's figures are read from its results.csv, just as the next run will read them.
 fn compare(
   folder: cli.File,
@@ -138,12 +164,13 @@ fn compare(
       result.given.is_empty()
     } else {
       any read_corrections returned given { result.given == given }
+        and any read_used_reasons returned used { result.used_before == used }
     }
   }
 
   earlier_text = read_text("{folder.path()}/results.csv")
   earlier = figures.parse(earlier_text, county_name) catch e {
-    fail invalid("{folder.text().trim_suffix("/")}/results.csv", e.messages)
+    fail invalid(name_in(folder, "results.csv"), e.messages)
   }
 
   present = figures.parse(results_csv, county_name) catch _ {
@@ -151,13 +178,15 @@ fn compare(
   }
 
   given = corrections_file.map(file => read_corrections(file)) else []
-  Comparison(earlier, present, given) catch refusal {
+  used_before = if corrections_file is none { [] } else { read_used_reasons(folder, county_name) }
+  Comparison(earlier, present, given, used_before) catch refusal {
     fail match refusal {
-      :unused(unused) => invalid(
+      :mistaken(reused, unused) => invalid(
         corrections_file?.text() else panic("those lines came from a file"),
-        unused.map(
-          correction => "line {correction.line}: it matches no lowered or withdrawn figure"
-        ),
+        describe_mistakes(
+          reused,
+          "that reason was already used for a setback there, in the earlier run",
+        ) + describe_mistakes(unused, "it matches no lowered or withdrawn figure"),
       )
       :unexplained(setbacks) => Failure {
         exit_code: unexplained_setback,

@@ -772,3 +772,17 @@ test "a used reason is refused, but another wording or place is accepted" with s
     }
   })
 }
+
+test "a damaged changes.csv outranks a setback, but is only read with corrections" with scenarios {
+  with_sent(sent_results, school_reset, () => {
+    write_corrections("")
+    write_file("sent/changes.csv", sent_changes.replace("Elm", "Oak"))
+    expect_refusal(with_corrections, 1, [
+      `sent/changes.csv: line 2: the county is "Oak", not "Elm"`,
+    ])
+    expect run_command("map export out --since sent").exit_code == 4
+    write_file("sent/changes.csv", [u8(0xff), '\n'])
+    expect run_command("map export out {with_corrections}").exit_code == 2
+    expect run_command("map export out --since sent").exit_code == 4
+  })
+}

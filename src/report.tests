@@ -96,7 +96,7 @@ test "a changed candidate's sums have all their figures, and a sum of no figures
     Alder,GOV,P1:poll,unreported,reyes,
     """
   present = earlier.replace("200", "234").replace("unreported,reyes,", "complete,reyes,0")
-  compared = Comparison(figures_in(earlier), figures_in(present), [])
+  compared = Comparison(figures_in(earlier), figures_in(present), [], [])
   expect changed_candidates(mapping.parse(sample_mapping), compared).lines()
     == ["GOV  reyes    none      0", "AD7  okafor  1,200  1,234"]
 }
@@ -110,7 +110,7 @@ test "ids that the mapping lacks come last, in the earlier file's order" {
     """
   given = corrections.parse("contest,precinct,method,reason\n,,,Ids mended\n")
   compared =
-    Comparison(figures_in(earlier), figures_in("Alder,GOV,P1:mail,complete,stone,4"), given)
+    Comparison(figures_in(earlier), figures_in("Alder,GOV,P1:mail,complete,stone,4"), given, [])
   expect changed_candidates(mapping.parse(sample_mapping), compared).lines() == [
     "GOV  stone   4     4",
     "AD7  okafor  2  none",

@@ -35,6 +35,19 @@ expect_exit 0 run_since new/ --corrections "$second/corrections.csv"
 expect_text stdout 'Since the earlier run: 3 new, 0 raised, 1 lowered, 0 withdrawn'
 diff "$second/expected-changes.csv" second/changes.csv
 
+# Its correction can't be used again, even if its changes.csv has become a broken link.
+sed 's/REP,190/REP,19/' "$second/export.csv" > mistyped.csv
+run_third() {
+  "$PROGRAM" "$example/mapping.json" mistyped.csv third --since second \
+    --corrections "$second/corrections.csv"
+}
+expect_exit 1 run_third
+expect_text stderr 'corrections.csv: line 2: that reason was already used'
+ln -sf nowhere second/changes.csv
+expect_exit 2 run_third
+expect_text stderr second/changes.csv
+test ! -e third
+
 expect_exit 1 "$PROGRAM" "$example/export.csv" "$example/mapping.json" swapped
 test ! -e swapped
 
