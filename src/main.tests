@@ -786,3 +786,44 @@ test "a damaged changes.csv outranks a setback, but is only read with correction
     expect run_command("map export out --since sent").exit_code == 4
   })
 }
+
+const certified_lee = `{"name": "Write-in: Lee", "state_id": "lee", "zero_if_missing": true}`
+
+fn write_mapping_with_lee() {
+  candidates = "{withheld_write_ins}, {certified_lee}"
+  write_file("map", sample_mapping.replace(`{ "name": "Write-in" }`, candidates))
+}
+
+test "a certified write-in who has a row in just one source holds back no unit" with scenarios {
+  with_tool(() => {
+    write_mapping_with_lee()
+    write_file("export", "{sample_export}Town Hall,A,Governor,Write-in: Lee,,4,yes\n")
+    expect run_command("map export out") == CommandResult {
+      stdout: "Alder: 5 of 8 units complete, 1,969 votes exported, 449 withheld\n",
+    }
+
+    expect saved_text("out/results.csv").lines().filter(row => row.contains(",lee,")) == [
+      "Alder,GOV,P1:poll,complete,lee,4",
+      "Alder,GOV,P1:mail+P2:mail,complete,lee,0",
+      "Alder,GOV,P2:poll,unreported,lee,",
+      "Alder,GOV,P3:poll,complete,lee,0",
+      "Alder,GOV,P3:mail,partial,lee,",
+    ]
+  })
+}
+
+// Hall has 4 votes for Lee, School has no row, and Mail has a blank.
+fn export_with_lee() -> Text {
+  write_in_export
+    .replace("Write-in: M. Mouse,,2", "Write-in: Lee,,4")
+    .replace("Mail,A,Governor,Write-in: M. Mouse,,1\n", "")
+    .replace("Nobody,,3", "Lee,,")
+}
+
+test "a certified write-in's missing row is 0, but their blank one isn't" with scenarios {
+  with_write_ins("{withheld_write_ins}, {certified_lee}", export_with_lee(), () => {
+    expect_summary("5 of 6 units complete, 87 votes exported, 24 withheld")
+    expect has_saved_line("out/results.csv", "Elm,GOV,P2:poll,complete,lee,0")
+    expect has_saved_line("out/results.csv", "Elm,GOV,P1:mail+P2:mail,partial,lee,")
+  })
+}
