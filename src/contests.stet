@@ -17,6 +17,8 @@ pub data Candidate { name: Name, state_id: Name?, lines: format.Flat<Lines> }
 pub data Lines {
   parties: Parties?,
   prefix: Name?,  // how the names of write-ins begin
+  // for a certified write-in, who has a row only where they have votes
+  zero_if_missing: Bool = false,
 } where parties is none or prefix is none, "can't have both a prefix and parties"
 
 pub type Candidates = List<Candidate> where not it.is_empty(), "can't be empty"

@@ -13,7 +13,7 @@ pub type Version = Int where 0 <= it <= federal
 pub data Group { precincts: [Precinct; 2], methods: [Method; 2], counts_federal: Bool }
 pub type Groups = List<Group> where it.size <= 4
 
-pub type Lines = no_party | write_ins | one_party | two_parties | party_and_blank
+pub type Lines = no_party | write_ins | certified | one_party | two_parties | party_and_blank
 pub data Candidate { is_local: Bool, lines: Lines }
 pub type Candidates = List<Candidate> where 1 <= it.size <= 3
 pub data Contest { candidates: Candidates, versions: [Version; 3] }
@@ -24,7 +24,7 @@ pub data County { uses_v1: [Bool; 2], extra_groups: Groups, contests: Contests }
 
 pub fn Candidate.parties(self) -> List<Text> {
   match @lines {
-    :no_party | :write_ins => [""]
+    :no_party | :write_ins | :certified => [""]
     :one_party => ["D"]
     :two_parties => ["W", "D"]
     :party_and_blank => ["R", ""]
@@ -34,8 +34,14 @@ pub fn Candidate.parties(self) -> List<Text> {
 pub fn Contest.is_local(self) -> Bool { @candidates.all(candidate => candidate.is_local) }
 
 // Only one of a contest's candidates can have a prefix.
-fn Contest.has_prefix(self, at: Int) -> Bool {
-  @candidates.find_where(candidate => candidate.lines is :write_ins) == at
+pub fn Contest.prefix_owner(self) -> Int? {
+  @candidates.find_where(candidate => candidate.lines is :write_ins)
+}
+
+fn Contest.has_prefix(self, at: Int) -> Bool { @prefix_owner() == at }
+
+pub fn Contest.is_zero_if_missing(self, at: Int) -> Bool {
+  @candidates[at].lines is :certified and @prefix_owner() is not none
 }
 
 // The prefix is N, which every listed name begins with too. Another contest may list N1 or N2.
@@ -43,6 +49,22 @@ fn Contest.write_in_names(self, edit rng: random.Rng) -> List<Text> {
   unlisted: List<Text> = ["N", "N0 ", "Nobody"]
   names = unlisted + List.filled_by(3, at => "N{at}")[@candidates.size..]
   names.filter(_ => rng.below(3) == 0)
+}
+
+// Few generated contests have both a prefix and a certified write-in. This gives each of them both,
+// in any order, around its first candidate.
+pub fn County.with_certified_write_ins(self, edit rng: random.Rng) -> County {
+  contests = @contests.map(contest => {
+    var candidates: List<Candidate> = [
+      contest.candidates[0],
+      Candidate { is_local: rng.below(2) == 0, lines: :write_ins },
+      Candidate { is_local: rng.below(4) == 0, lines: :certified },
+    ]
+    rng.shuffle(edit candidates)
+    Contest { ..contest, candidates }
+  })
+
+  County { ..self, contests }
 }
 
 // A version can't be empty, so one that no contest chose gets the first.
@@ -100,7 +122,14 @@ fn Contest.json(self, id: Int) -> Text {
   for at, candidate in @candidates {
     parties = candidate.parties().map(party => "\"{party}\"").join(",")
     state_id = state_id_field(candidate.is_local, "n{at}")
-    lines = if @has_prefix(at) { "\"prefix\": \"N\"" } else { "\"parties\": [{parties}]" }
+    lines = if @has_prefix(at) {
+      "\"prefix\": \"N\""
+    } else if candidate.lines is :certified {
+      "\"zero_if_missing\": {@is_zero_if_missing(at)}"
+    } else {
+      "\"parties\": [{parties}]"
+    }
+
     candidates.push("\{\"name\": \"N{at}\", {state_id} {lines}}")
   }
 
@@ -187,11 +216,12 @@ pub fn County.totals(self, edit rng: random.Rng) -> List<Total> {
           }
 
           for (name, party) in lines {
-            is_reported = not is_silent and rng.below(30) != 0
             votes = if is_silent or rng.below(4) < zero_quarters { 0 } else { rng.below(1000) }
+            is_omitted = listed.lines is :certified and votes == 0 and rng.below(4) != 0
+            is_reported = not is_silent and not is_omitted and rng.below(30) != 0
             title = ["K{contest}", "Race {contest}", "Seat {contest}"][rng.below(3)]
             key = "G{at},V{version},{title},{name},{party}"
-            row = export_row(key, votes, is_reported, edit rng)
+            row = if is_omitted { "" } else { export_row(key, votes, is_reported, edit rng) }
             if row.is_empty() and name != own_name { continue }
             totals.push(Total { source, cells, contest, candidate, party, votes, is_reported, row })
           }

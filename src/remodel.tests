@@ -238,7 +238,23 @@ fn without_padding(text: Str) -> List<Text> {
     .map(line => " ".repeat(line.size - line.trim_start().size) + line.words().list().join(" "))
 }
 
-fn expect_model(county: County, totals: [Total], export: Str, blanked_source_count: Size = 0) {
+// With zero_if_missing, a total that has no row is reported just when the own row of the prefix's
+// candidate is. That's the first of that candidate's totals.
+fn with_vouched_zeros(county: County, totals: [Total]) -> List<Total> {
+  totals.map(total => {
+    contest = county.contests[total.contest]
+    if total.row != "" or not contest.is_zero_if_missing(total.candidate) { return total }
+    own = totals.first_where(
+      other => other.source == total.source
+        and other.contest == total.contest
+        and other.candidate == contest.prefix_owner()
+    ) else panic("every source owes that row")
+    Total { ..total, is_reported: own.is_reported }
+  })
+}
+
+fn expect_model(county: County, written: [Total], export: Str, blanked_source_count: Size = 0) {
+  totals = with_vouched_zeros(county, written)
   units = model_units(county, totals)
 
   parsed = mapping.parse(county.mapping_json())
@@ -261,14 +277,12 @@ fn expect_model(county: County, totals: [Total], export: Str, blanked_source_cou
     == without_padding(model_report(county, totals, units))
 }
 
-test "every file matches the model, and no vote is lost" (county: County, seed: u32) {
-  var rng = random.new(seed)
+fn expect_model_with_column(county: County, edit rng: random.Rng) {
   totals = county.totals(edit rng)
   expect_model(county, totals, generated_county.export_of(totals, edit rng))
 }
 
-test "without a reported column, only a source with a vote reports" (county: County, seed: u32) {
-  var rng = random.new(seed)
+fn expect_model_without_column(county: County, edit rng: random.Rng) {
   totals = county.totals(edit rng)
   with_votes = sources_of(totals.filter(total => total.votes > 0))
   believed = totals.map(total => Total {
@@ -279,4 +293,21 @@ test "without a reported column, only a source with a vote reports" (county: Cou
   export = generated_county.without_last_column(generated_county.export_of(totals, edit rng))
   blanked = sources_of(believed.filter(total => total.has_number() and not total.is_reported))
   expect_model(county, believed, export, blanked.size)
+}
+
+test "every file matches the model, and no vote is lost" (county: County, seed: u32) {
+  var rng = random.new(seed)
+  expect_model_with_column(county, edit rng)
+}
+
+test "without a reported column, only a source with a vote reports" (county: County, seed: u32) {
+  var rng = random.new(seed)
+  expect_model_without_column(county, edit rng)
+}
+
+test "a missing row is 0 just where the mapping vouches for it" (plain: County, seed: u32) {
+  var rng = random.new(seed)
+  county = plain.with_certified_write_ins(edit rng)
+  expect_model_with_column(county, edit rng)
+  expect_model_without_column(county, edit rng)
 }
