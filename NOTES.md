@@ -31,18 +31,22 @@ None.
     except where a later rule refuses the run.
 14. No saved run has an uncovered cell that its mapping doesn't name.
 15. No saved run reuses a correction that the earlier changes.csv shows.
+16. A missing row is 0 only under `zero_if_missing`, beside a reported row of the prefix's candidate.
+    The mapping vouches for that 0, so it counts as reported.
 
 ## Other rules
 - The county's total for a candidate is the sum of the export's rows.
 - No count is withheld just for being small.
 - A source has reported in a contest only when every line of every candidate has, including those
-  with no state id. An export that omits its zero rows therefore leaves units incomplete.
+  with no state id. An export that omits its zero rows therefore leaves units incomplete, except
+  under `zero_if_missing`.
 - A write-in row is a count like any other. If it's blank or marked `reported` = `no`, its source
   hasn't reported in that contest. Without a `reported` column, its votes confirm its source's
   zeros.
 - The same write-in name twice in one source and contest is a repeated row, and stops the run.
 - A name that's just the prefix, with nothing after it, is a write-in row too.
-- A candidate with a `prefix` can't have `parties` at all, even `[""]`. Neither field can be `null`.
+- A candidate with a `prefix` can't have `parties` at all, even `[""]`, and one with
+  `zero_if_missing` can't have either. None of the three can be `null`.
 - Votes in a row marked `reported` = `no` are part of the county's total, and are withheld.
 - The warning about zeros is printed only once the files are saved. It doesn't count a source that
   has only blanks, or no rows.

@@ -69,7 +69,7 @@ This is JSON, written before the election. Start from [the example](example/mapp
 |-|-|
 | `county`, `precincts`, `methods` | The state's names. A precinct or a method can't have `+` or `:` in it. |
 | `contests` | Each has the county's `name`, any `aliases` that the export uses, a `state_id` and `candidates`. |
-| a contest's `candidates` | Each has the county's `name`, a `state_id`, and either any `parties` whose lines they're on or a `prefix` for write-ins. |
+| a contest's `candidates` | Each has the county's `name`, a `state_id`, and either any `parties` whose lines they're on or a `prefix` for write-ins, or `zero_if_missing` for a certified write-in. |
 | `ballot_versions` | Each has a `name`, the `precincts` that use it and the `contests` on it. |
 | `counting_groups` | Each has a `name`, `methods` and `precincts`. Add `ballot_versions` if it counts only some of those that its precincts use. |
 | `left_out` | The cells that no group covers, if there are any, as in `["P2:poll"]`. |
@@ -102,7 +102,8 @@ With these rows, Write-in has 6 votes at the Town Hall, and Lee has 4:
     Town Hall,A,Governor,Write-in: Lee,,4,yes
 
 - A name that the contest lists always goes to that candidate, so a certified write-in keeps their
-  own figures. Like any listed candidate, they need a row in every source, even with 0 votes.
+  own figures. Like any listed candidate, they need a row in every source, even with 0 votes,
+  unless they have `zero_if_missing`.
 - Any other name that begins with the prefix, in the same case and with the same spaces, is a
   *write-in row*. That includes a certified write-in's name if it's spelled another way.
 - A source may have any number of write-in rows, or none, but their `party` has to be blank. The
@@ -113,11 +114,25 @@ With these rows, Write-in has 6 votes at the Town Hall, and Lee has 4:
 - A prefix can't be blank or have a control character. A candidate with one can't have `parties`,
   and a contest can have only one.
 
+### A certified write-in with no zero rows
+If the tabulator prints a certified write-in's row only where they have votes, say so:
+
+    { "name": "Write-in: Lee", "state_id": "lee", "zero_if_missing": true }
+
+Where a source has no row for Lee, Lee then has a reported 0 if Write-in's own row there is
+reported, and is otherwise unreported. A row that Lee does have is read as usual, so a blank one
+still holds back its unit. It's only for a candidate with no `parties` or `prefix`, whose name
+begins with their contest's prefix. `false` is like leaving it out.
+
+**The mapping vouches for that 0, and the program can't check it.** Lee also gets 0 where the
+write-ins haven't been read yet, or where Lee's row was lost or is spelled another way.
+
 ## The export
 This is CSV in UTF-8, with the columns `counting_group`, `ballot_version`, `contest`, `candidate`
 and `votes`, and optionally `party` and `reported` (`yes` or `no`).
 
-A count is unreported if it has no row, its `votes` is blank or its `reported` is `no`.
+A count is unreported if its `votes` is blank, its `reported` is `no`, or it has no row and
+`zero_if_missing` doesn't make it 0.
 
 Some tabulators print 0 for groups that they haven't counted. So **without a `reported` column, a
 source's zeros are believed only if it has a vote in some row,** for any contest or candidate.

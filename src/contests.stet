@@ -19,7 +19,10 @@ pub data Lines {
   prefix: Name?,  // how the names of write-ins begin
   // for a certified write-in, who has a row only where they have votes
   zero_if_missing: Bool = false,
-} where parties is none or prefix is none, "can't have both a prefix and parties"
+}
+  where not zero_if_missing or (parties is none and prefix is none),
+    "can't have zero_if_missing with a prefix or parties",
+    parties is none or prefix is none, "can't have both a prefix and parties"
 
 pub type Candidates = List<Candidate> where not it.is_empty(), "can't be empty"
 pub type Parties = List<Text> where not it.is_empty(), "can't be empty"
@@ -37,6 +40,8 @@ pub fn Candidate.parties(self) -> [Text] {
 }
 
 pub fn Candidate.prefix(self) -> Str? { @lines.value.prefix }
+
+pub fn Candidate.is_zero_if_missing(self) -> Bool { @lines.value.zero_if_missing }
 
 // Refuses anything that would let two contests, candidates or lines be mistaken for each other.
 pub fn check_all(contests: [Contest]) {
@@ -88,6 +93,19 @@ fn check_candidates(contest: Contest) {
   if contest.candidates.count(candidate => candidate.prefix() is not none) > 1 {
     fail InvalidMapping { message: "only one candidate can have a prefix" }
   }
+
+  for candidate in contest.candidates {
+    if candidate.is_zero_if_missing() and not contest.has_prefix_of(candidate.name) {
+      fail InvalidMapping {
+        message: "\"{candidate.name}\" can't have zero_if_missing, since it doesn't begin with "
+          + "the contest's prefix",
+      }
+    }
+  }
+}
+
+fn Contest.has_prefix_of(self, name: Str) -> Bool {
+  @candidates.any(each => each.prefix() is some(prefix) and name.starts_with(prefix))
 }
 
 // The terms that the claims use.

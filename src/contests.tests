@@ -58,6 +58,32 @@ test "a prefix is printable, and isn't blank" {
   }
 }
 
+// Gives the Governor's race a prefix, and one more candidate with these fields.
+fn problem_beside_prefix(fields: Str) -> Text {
+  problem_after(`"Write-in"`, `"Write-in", "prefix": "W: "}, {` + fields)
+}
+
+test "zero_if_missing is only for a name that begins with its own contest's prefix" {
+  expect problem_beside_prefix(`"name": "W: Lee", "zero_if_missing": true`) == "none"
+  name = each("Lee", "w: Lee", "W:Lee")
+  refusal =
+    "\"{name}\" can't have zero_if_missing, since it doesn't begin with the contest's prefix"
+  vouched = "\"name\": \"{name}\", \"zero_if_missing\": true"
+  expect problem_beside_prefix(vouched) == `in contest "Governor", ` + refusal
+  expect problem_after(
+    `"Yes"`,
+    `"Yes", "prefix": "Y"}]}, {"name": "Bond", "candidates": [{"name": "Yea", "zero_if_missing": true`,
+  ).starts_with(`in contest "Bond", "Yea" can't have zero_if_missing`)
+}
+
+test "zero_if_missing may be false for anyone, but not null" {
+  fields = each(`"name": "Lee"`, `"name": "W: Lee", "parties": ["IND"]`)
+  expect problem_beside_prefix(fields + `, "zero_if_missing": false`) == "none"
+  expect problem_beside_prefix(
+    fields + `, "zero_if_missing": ` + each("null", `"true"`)
+  ) fails json.Error { path: "[0].candidates[3].zero_if_missing", .. }
+}
+
 test "a state id may be null, but parties may not" {
   expect problem_after(`"bo"`, "null") == "none"
   expect problem_after(`["DEM", "WFP"]`, "null") fails json.Error {

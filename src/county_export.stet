@@ -1,6 +1,6 @@
 // Reads the county's export into a count for every party line that the mapping expects, and for
 // every write-in row.
-part county_export_proof, county_export_terms, county_export_zeros
+part county_export_missing, county_export_proof, county_export_terms, county_export_zeros
 
 import csv
 import ./contests { Candidate, Contest, goes_to, titles_of }
@@ -20,7 +20,7 @@ pub type Export {
   pub readonly rows: ProofOnly<List<Row>>,
 }
 
-// A count with no row is missing.
+// A count with no row is missing, unless the mapping vouches that it's 0.
 //
 // A row that the mapping doesn't expect refuses the whole export. If it were only set aside, the
 // unit that it belongs in would be called complete without it.
@@ -61,6 +61,7 @@ fn read_rows(text: Str, county: Mapping) -> Export {
 
   prove are_rows_of(seen, text)
   blanked_source_count = if can_confirm_zeros { 0 } else { sheet.blank_unconfirmed_zeros(county) }
+  sheet.add_vouched_zeros(county)
   Export { by_contest: take sheet.by_contest, blanked_source_count, rows: proof_only(seen) }
 }
 

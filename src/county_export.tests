@@ -154,6 +154,27 @@ test "write-in rows that would overflow a total are refused" {
   }
 }
 
+// Lee's count at the School, if Lee has zero_if_missing. Each row begins with its candidate.
+fn vouched_count(rows: [Str]) -> Count {
+  candidates = `"Write-in", "prefix": "W: " }, { "name": "W: Lee", "zero_if_missing": true`
+  text = header + rows.map(row => "School,A,Governor,{row}\n").join("")
+  county = mapping.parse(sample_mapping.replace(`"Write-in"`, candidates))
+  parse(text, county).by_contest[0][1].counts[3][0]
+}
+
+test "only the reported own row of the prefix's candidate makes a missing row 0" {
+  expect vouched_count([each("Write-in,,0,yes", "Write-in,,5,yes")]) == :reported(0)
+  expect vouched_count(["Write-in,,0,yes", "W: Ash,,,yes"]) == :reported(0)
+  other = each("Write-in,,,yes", "Write-in,,5,no", "W: Ash,,1,yes", `"Stone, Bo",REP,1,yes`)
+  expect vouched_count([other]) == :missing
+}
+
+test "a row that's there is read as it's written, even with zero_if_missing" {
+  expect vouched_count(["Write-in,,1,yes", each("W: Lee,,,yes", "W: Lee,,0,no")]) == :missing
+  expect vouched_count(["Write-in,,1,yes", "W: Lee,,4,no"]) == :provisional(4)
+  expect vouched_count(["W: Lee,,4,yes"]) == :reported(4)
+}
+
 test "a damaged export is read or refused, and never panics" (position: u16, byte: u8) {
   var damaged = copy sample_export.bytes
   damaged[Int(position) % damaged.size] = byte

@@ -112,6 +112,12 @@ test "a candidate can't have both a prefix and parties, even a blank one" {
     == `line 12: "contests[0].candidates[1]": can't have both a prefix and parties`
 }
 
+test "zero_if_missing can't go with parties or a prefix" {
+  fields = each(`"parties": [""]`, `"prefix": "Stone"`, `"parties": ["REP"], "prefix": "Stone"`)
+  expect problem_after(`"parties": ["REP"]`, fields + `, "zero_if_missing": true`)
+    == `line 12: "contests[0].candidates[1]": can't have zero_if_missing with a prefix or parties`
+}
+
 test "a unit's name always splits back into its cells" {
   expect problem_after("P1", each("P+1", "P:1")) == `line 3: "precincts[0]": can't have a + or a :`
 }
