@@ -168,8 +168,10 @@ line or write-in name. These are proved for every mapping and export that the pr
 - **Uncovered cells (rule 14).** `left_out` names each uncovered cell once, and nothing else.
 - **Rows.** Each row of the export is counted once, for its own source, contest, candidate and party
   line. It's reported just when it has a number and is marked `yes`, or, without a `reported`
-  column, when it has a number and its source has a vote. A listed candidate's count that has no row
-  is unreported.
+  column, when it has a number and its source has a vote.
+- **Missing rows (rule 16).** A listed candidate's count that has no row is a reported 0 just when
+  they have `zero_if_missing` and the own row of the prefix's candidate is reported, in that source
+  and contest. Otherwise it's unreported.
 - **Write-ins (rule 12).** A name that the contest lists goes to that candidate. Any other goes to
   the one whose prefix it begins with. No source has the same write-in name twice in a contest.
 - **No vote is lost (rule 1).** Each candidate's exported and withheld votes add up exactly to the
@@ -212,7 +214,8 @@ The proofs start from what Stet's JSON and CSV readers return, and stop at the r
 to its CSV writer. They don't rule out a crash. These are only tested:
 - That the files named on the command line are the ones that are read, and are used unaltered.
 - That a valid mapping and export are accepted, the wording of each refusal, and the refusals that
-  the list above doesn't need, such as a shared state id or a missing line ending.
+  the list above doesn't need, such as a shared state id, a misplaced `zero_if_missing` or a missing
+  line ending.
 - The CSV files' headers and the order of their rows, that a unit's name gives its own precincts
   and methods, whether a row says `partial` or `unreported`, and the `waiting_for` column.
 - The summary and the rest of the report, including the votes in a party line's total, the section

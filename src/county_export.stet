@@ -18,6 +18,7 @@ pub type Export {
   pub readonly by_contest: List<List<SourceCounts>>,  // each in the mapping's order
   pub readonly blanked_source_count: Size,            // how many had their zeros treated as blank
   pub readonly rows: ProofOnly<List<Row>>,
+  from_rows: ProofOnly<List<List<SourceCounts>>>,  // the counts, less the vouched zeros
 }
 
 // A count with no row is missing, unless the mapping vouches that it's 0.
@@ -27,6 +28,9 @@ pub type Export {
 pub fn parse(text: Str, county: Mapping) -> Export {
   // Each row lands once, on its own source, contest, candidate and party line.
   claim if succeeds { is_export_of(result, text, county) }
+
+  // Nobody is sent a figure that the county never gave, unless the mapping vouches for it.
+  claim if succeeds { invents_no_count(result.by_contest, result.rows, county) }
 
   if not text.is_empty() and not text.ends_with("\n") {
     fail InvalidFile {
@@ -39,6 +43,7 @@ pub fn parse(text: Str, county: Mapping) -> Export {
 
 fn read_rows(text: Str, county: Mapping) -> Export {
   claim if succeeds { is_export_of(result, text, county) }
+  claim if succeeds { invents_no_count(result.by_contest, result.rows, county) }
 
   var rows = csv.named_reader(text, ',')
   spec start = rows
@@ -51,7 +56,7 @@ fn read_rows(text: Str, county: Mapping) -> Export {
     invariant after_rows(start, seen.size) is some(reader) and identical(reader, rows)
     invariant are_first_rows(seen, start)
     invariant is_sound(sheet, county)
-    invariant if lines_with.is_empty() { sheet.rows == seen }
+    invariant if lines_with.is_empty() { sheet.rows == seen and knows_its_rows(sheet, county) }
 
     spec seen = seen + [row_of(rows)]
     sheet.enter(rows, county) catch e { lines_with.get_or_insert(e.message, []).push(rows.line) }
@@ -61,8 +66,14 @@ fn read_rows(text: Str, county: Mapping) -> Export {
 
   prove are_rows_of(seen, text)
   blanked_source_count = if can_confirm_zeros { 0 } else { sheet.blank_unconfirmed_zeros(county) }
+  spec from_rows = sheet.by_contest
   sheet.add_vouched_zeros(county)
-  Export { by_contest: take sheet.by_contest, blanked_source_count, rows: proof_only(seen) }
+  Export {
+    by_contest: take sheet.by_contest,
+    blanked_source_count,
+    rows: proof_only(seen),
+    from_rows: proof_only(from_rows),
+  }
 }
 
 // An unknown column may be a misspelled `reported`, and skipping that would let its zeros through.
@@ -175,6 +186,7 @@ fn Sheet.enter(edit self, row: csv.Reader, county: Mapping) {
   proved require is_sound(self, county)
   claim is_sound(self, county)
   claim if succeeds { @rows == old @rows + [row_of(row)] }
+  claim if succeeds and knows_its_rows(old self, county) { knows_its_rows(self, county) }
 
   place = @locate(row, county)
   count = parse_count(cell(row, "votes"), row.get("reported") else "yes")

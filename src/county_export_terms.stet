@@ -5,10 +5,11 @@ pub spec fn is_export_of(export: Export, text: Str, county: Mapping) -> Bool {
   are_rows_of(export.rows, text)
     and is_laid_out(export.by_contest, county)
     and has_totals_of(export.by_contest, export.rows, county)
+    and gains_vouched_zeros(export.from_rows, export.by_contest, export.rows, county)
     and if has_reported_column(text) {
-      holds_just(export.by_contest, export.rows, county)
+      holds_just(export.from_rows, export.rows, county)
     } else {
-      holds_just_sources_with_votes(export.by_contest, export.rows, county)
+      holds_just_sources_with_votes(export.from_rows, export.rows, county)
         and every sources in export.by_contest {
           report_only_with_votes(sources, export.rows, county)
         }

@@ -7,12 +7,10 @@ fn Sheet.blank_unconfirmed_zeros(edit self, county: Mapping) -> Size {
   proved require is_sound(self, county)
   claim is_laid_out(@by_contest, county) and has_totals_of(@by_contest, @rows, county)
   claim holds_just_sources_with_votes(@by_contest, @rows, county)
-  claim every sources in @by_contest { report_only_with_votes(sources, @rows, county) }
 
   spec as_written = self
   source_count = blank_sources_without_votes(edit @by_contest)
   proof blanking_follows_the_rows(as_written, @by_contest, county)
-  proof reported_sources_show_votes(self, county)
   source_count
 }
 
@@ -195,24 +193,4 @@ proof fn row_has_a_count(
   claim any count in lines_at(by_contest, place) { count.votes() == value_of_digits(row.votes, 10) }
 
   if is_write_in(row, label) { prove write_ins_with(rows, label).has(row) }
-}
-
-// Every source has a first count, which would be missing if the source showed no vote.
-proof fn reported_sources_show_votes(sheet: Sheet, county: Mapping) {
-  spec by_contest = sheet.by_contest
-  spec rows = sheet.rows
-
-  require is_laid_out(by_contest, county)
-    and holds_just_sources_with_votes(by_contest, rows, county)
-
-  claim every contest, sources in by_contest { report_only_with_votes(sources, rows, county) } by {
-    prove every at, source in sources {
-      if tally.have_all_reported([source]) {
-        county.sources.get(source.id) is some(listed) and shows_a_vote(rows, listed)
-      }
-    } by {
-      first = Place { contest, source: at, candidate: 0, line: 0 }
-      prove count_at(by_contest, first) == source.counts[0][0]
-    }
-  }
 }
