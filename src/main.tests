@@ -827,3 +827,41 @@ test "a certified write-in's missing row is 0, but their blank one isn't" with s
     expect has_saved_line("out/results.csv", "Elm,GOV,P1:mail+P2:mail,partial,lee,")
   })
 }
+
+fn spelling_warning(line: Int, contest: Str, written: Str, listed: Str) -> Text {
+  "county-results: export: line {line}: in \"{contest}\", \"{written}\" differs from \"{listed}\" "
+    + "only in case or spaces, but its votes went to the prefix's candidate\n"
+}
+
+test "a certified write-in doesn't lose votes to another spelling in silence" with scenarios {
+  rows = "Town Hall,A,Governor,Write-in: Lee,,4,yes\nTown Hall,A,Governor,Write-in: lee,,7,yes\n"
+  with_tool(() => {
+    write_mapping_with_lee()
+    write_file("export", sample_export + rows)
+    expect run_command("map export out") == CommandResult {
+      stdout: "Alder: 5 of 8 units complete, 1,969 votes exported, 456 withheld\n",
+      stderr: spelling_warning(30, "Governor", "Write-in: lee", "Write-in: Lee"),
+    }
+
+    expect has_saved_line("out/results.csv", "Alder,GOV,P1:poll,complete,lee,4")
+  })
+}
+
+test "a spelling is warned of only once the files are saved" with scenarios {
+  export = export_with_lee()
+    .replace("Lee,,4\n", "Lee,,4\nHall,A,Governor,Write-in: LEE,,7\n")
+    .replace("Write-in,,0\n", "Write-in,,0\nSchool,A,Governor,Write-in: Lee,,0\n")
+    .replace("Lee,,\n", "Lee,,0\n")
+  with_write_ins(
+    withheld_write_ins + `, {"name": "Write-in: Lee", "state_id": "lee"}`,
+    export,
+    () => {
+      expect_summary(
+        "6 of 6 units complete, 108 votes exported, 10 withheld",
+        spelling_warning(7, "Governor", "Write-in: LEE", "Write-in: Lee"),
+      )
+      expect run_command("map export out")
+        == refused(3, "out: it already exists, and each run needs a new folder")
+    },
+  )
+}
