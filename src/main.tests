@@ -865,3 +865,60 @@ test "a spelling is warned of only once the files are saved" with scenarios {
     },
   )
 }
+
+// Each list has one person's spellings. The first is the one that a mapping would list.
+const spellings: List<List<Text>> = [
+  ["W: Lee", "W: lee", "W:  Lee", "W: L E E ", "W: Lee\u{a0}"],
+  ["W: Núñez", "W: NÚÑEZ", "W: núñez", "W: Nu\u{301}n\u{303}ez"],
+  ["W: Van Strauß", "W: VanStrauß", "W: VAN STRAUSS"],
+  ["W: Yılmaz", "W: YILMAZ"],
+  ["W: Nunez", "W: NUNEZ"],
+  ["W: Lee.", "W: LEE."],
+  ["W: Other", "W: OTHER"],
+]
+
+// Both contests give their prefix to the last person.
+const listed_people: List<(Text, List<Size>)> = [("Governor", [0, 1, 3]), ("Assembly 7", [2, 0])]
+
+fn mapping_with_people() -> Text {
+  candidates = listed_people.map(((_, people)) => {
+    listed = people.map(person => "\{\"name\": \"{spellings[person][0]}\"}")
+    `{"name": "W: Other", "prefix": "W: "}, ` + listed.join(", ")
+  })
+
+  sample_mapping
+    .replace(`{ "name": "Write-in" }`, `{ "name": "Write-in" }, ` + candidates[0])
+    .replace(`[{ "name": "Okafor`, "[{candidates[1]}, " + `{ "name": "Okafor`)
+}
+
+test "each other spelling of a listed name is warned of once, and no other name is" (seed: u32)
+    with scenarios {
+  var rng = random.new(seed), export = copy sample_export
+  var rows = Set<(Text, Text, Text)>(), warned = Set<(Text, Text)>(), stderr = ""
+  for _ in 0..rng.below(60) {
+    group = ["Town Hall", "School", "Mail"][rng.below(3)]
+    (contest, people) = listed_people[rng.below(2)]
+    person = rng.below(spellings.size)
+    name = spellings[person][rng.below(spellings[person].size)]
+    if not rows.add((group, contest, name)) { continue }
+
+    title = if contest == "Governor" and rng.below(2) == 0 {
+      "Governor (Vote for 1)"
+    } else {
+      contest
+    }
+
+    export.add("{group},A,{title},{name},,{["7,yes", "0,yes", ",yes", "7,no"][rng.below(4)]}\n")
+    listed = spellings[person][0]
+    if people.has(person) and name != listed and warned.add((contest, name)) {
+      stderr.add(spelling_warning(export.count("\n"), contest, name, listed))
+    }
+  }
+
+  with_tool(() => {
+    write_file("map", mapping_with_people())
+    write_file("export", export)
+    result = run_command("map export out")
+    expect result.exit_code == 0 and result.stderr == stderr
+  })
+}
