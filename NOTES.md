@@ -28,7 +28,7 @@ None.
 12. A write-in row adds to its one candidate, in its own contest and source. A name that the contest
     lists is never taken by a prefix.
 13. A mapping with no prefix gives exactly the answers that it gave before there were prefixes,
-    except where a later rule refuses the run.
+    except where it's refused by rule 14 or 15, or for a damaged earlier run.
 14. No saved run has an uncovered cell that its mapping doesn't name.
 15. No saved run reuses a correction that the earlier changes.csv shows.
 16. A missing row is 0 only under `zero_if_missing`, beside a reported row of the prefix's candidate.
@@ -50,6 +50,10 @@ None.
 - Votes in a row marked `reported` = `no` are part of the county's total, and are withheld.
 - The warning about zeros is printed only once the files are saved. It doesn't count a source that
   has only blanks, or no rows.
+- The warnings about spellings follow that one. A row gets one even if it has no votes. Any white
+  space counts as a space, wherever it is, and an accent is the same whether it's typed as one
+  character or two. A warning gives the mapping's name for the contest, and the first listed
+  candidate who fits.
 - Names match exactly, including case and spaces. Votes are plain digits.
 - An unknown column or mapping field is refused, since it may be a misspelled `reported` or
   `state_id`.

@@ -106,6 +106,11 @@ With these rows, Write-in has 6 votes at the Town Hall, and Lee has 4:
   unless they have `zero_if_missing`.
 - Any other name that begins with the prefix, in the same case and with the same spaces, is a
   *write-in row*. That includes a certified write-in's name if it's spelled another way.
+- If a write-in row's name differs only in case or spaces from a listed candidate's, other than the
+  prefix's own, a line on standard error says so once the files are saved. There's one for each
+  contest and spelling, with both names and the first line that has it. **The votes still go to the
+  prefix's candidate,** and the run exits with 0, so mend the export and run again. Any other
+  difference gets no warning, such as `Li` for `Lee`, `Nunez` for `Núñez` or an added initial.
 - A source may have any number of write-in rows, or none, but their `party` has to be blank. The
   candidate's own row is still expected. A unit isn't complete while that row, or a write-in row
   that the export has, is unreported.
@@ -222,7 +227,7 @@ to its CSV writer. They don't rule out a crash. These are only tested:
   on changes, and what's listed as still being counted or left out.
 - That a mapping with no prefix gives the answers that it gave before there were prefixes (rule 13),
   and that no write-in name is saved.
-- The warning about zeros, and the number of sources that it gives.
+- The warning about zeros, the number of sources that it gives, and the warnings about spellings.
 - Reading the figures from a results.csv, the setbacks from a changes.csv and the lines from the
   corrections, which rules 9, 10 and 15 rely on, and refusing any of those files. That this run's
   results.csv can be read back is checked on every comparison.

@@ -6,6 +6,7 @@ import csv
 import ./contests { Candidate, Contest, goes_to, titles_of }
 import ./csv_input { InvalidFile, InvalidRow, cell }
 import ./mapping { Mapping, Source }
+import ./spellings { Misspelling, Spellings }
 import ./tally { Count, SourceCounts, Votes }
 
 const required_columns: List<Text> = [
@@ -17,6 +18,7 @@ const optional_columns: List<Text> = ["party", "reported"]
 pub type Export {
   pub readonly by_contest: List<List<SourceCounts>>,  // each in the mapping's order
   pub readonly blanked_source_count: Size,            // how many had their zeros treated as blank
+  pub readonly misspellings: List<Misspelling>,
   pub readonly rows: ProofOnly<List<Row>>,
   from_rows: ProofOnly<List<List<SourceCounts>>>,  // the counts, less the vouched zeros
 }
@@ -71,6 +73,7 @@ fn read_rows(text: Str, county: Mapping) -> Export {
   Export {
     by_contest: take sheet.by_contest,
     blanked_source_count,
+    misspellings: sheet.spellings.misspellings(),
     rows: proof_only(seen),
     from_rows: proof_only(from_rows),
   }
@@ -116,6 +119,7 @@ type Sheet {
   by_contest: List<List<SourceCounts>>,  // each in order of id
   contest_ids: Map<Text, Size>,
   source_ids: Map<Text, Map<Text, Size>>,  // by group, and then by version
+  spellings: Spellings,
   filled: Set<Place> = Set(),
   write_ins: Set<(Place, Text)> = Set(),  // each name, with the place of its candidate's own row
   total_votes: Int = 0,
@@ -126,7 +130,12 @@ fn Sheet.new(county: Mapping) -> Sheet {
   claim is_sound(result, county) and result.rows.is_empty()
 
   by_contest = blank_counts(county)
-  Sheet { by_contest, contest_ids: index_contests(county), source_ids: index_sources(county) }
+  Sheet {
+    by_contest,
+    contest_ids: index_contests(county),
+    source_ids: index_sources(county),
+    spellings: Spellings(county.contests),
+  }
 }
 
 fn index_contests(county: Mapping) -> Map<Text, Size> {
@@ -210,6 +219,7 @@ fn Sheet.enter(edit self, row: csv.Reader, county: Mapping) {
   proof row_has_one_place(row_of(row), before, county, place)
   prove is_written_as(count, row_of(row).votes, row_of(row).reported)
   if is_write_in {
+    @spellings.note_write_in(place.contest, cell(row, "candidate"), row.line)
     add_write_in(edit @by_contest, place, count)
     proof write_in_lands(before, @by_contest, @rows, row_of(row), place, count, county)
   } else {

@@ -11,6 +11,7 @@ import ./figures
 import ./mapping
 import ./remodel
 import ./report
+import ./spellings { Misspelling }
 import ./state_files
 
 // Remodels a county's vote totals into the state's precincts, contests and voting methods.
@@ -95,6 +96,13 @@ fn warn_of_blanked_zeros(source_count: Size) {
     "county-results: the zeros of {source_count.with_noun("source")} with no votes "
       + "were treated as blank. A `reported` column can confirm real zeros"
   )
+}
+
+fn warn_of_misspelling(export: cli.File, found: Misspelling) {
+  message = "{export.text()}: line {found.first_line}: in \"{found.contest}\", "
+    + "\"{found.written}\" differs from \"{found.listed}\" only in case or spaces, "
+    + "but its votes went to the prefix's candidate"
+  io.print_error("county-results: {system.unquoted_line(message)}")
 }
 
 fn invalid(file_name: Str, messages: [Text]) -> Failure {
@@ -256,6 +264,7 @@ fn run(options: Options) {
 
   save_run(options.out, files)
   if remodeled.blanked_source_count > 0 { warn_of_blanked_zeros(remodeled.blanked_source_count) }
+  for found in remodeled.misspellings { warn_of_misspelling(options.export, found) }
   print_summary(summary)
 }
 

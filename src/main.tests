@@ -523,6 +523,20 @@ fn run_county(county: County, seed: u32, folder: Str) -> CommandResult {
   run_command("map export {folder}")
 }
 
+// The only generated name that's another spelling is N0 with a space after it.
+fn modeled_warnings(county: County) -> Text {
+  var warned = Set<Int>(), warnings = ""
+  for at, row in saved_text("export").lines() {
+    [_, _, title, "N0 ", ..] = row.split(',').list() else continue
+    contest = title.last_bytes(1).to_int() else panic("a title ends in its contest's number")
+    if county.contests[contest].prefix_owner() != 0 and warned.add(contest) {
+      warnings.add(spelling_warning(at + 1, "K{contest}", "N0 ", "N0"))
+    }
+  }
+
+  warnings
+}
+
 // Runs the county since the run in sent/, with generated corrections.
 fn expect_modeled_comparison(county: County, export_seed: u32, corrections_seed: u32) {
   plain = run_county(county, export_seed, "plain")
@@ -539,7 +553,8 @@ fn expect_modeled_comparison(county: County, export_seed: u32, corrections_seed:
       expect result.stdout == "" and read_file("out/results.csv") is none
     }
     :saved(changes_csv, summary, report_rows) => {
-      expect result == CommandResult { stdout: "{plain.stdout}{summary}\n" }
+      expect result
+        == CommandResult { stdout: "{plain.stdout}{summary}\n", stderr: modeled_warnings(county) }
       expect read_file("out/changes.csv") == changes_csv
       expect changes_section("out").lines().map(line => line.words().list().join(" "))
         == report_rows
@@ -867,7 +882,7 @@ test "a spelling is warned of only once the files are saved" with scenarios {
 }
 
 // Each list has one person's spellings. The first is the one that a mapping would list.
-const spellings: List<List<Text>> = [
+const ways_to_spell: List<List<Text>> = [
   ["W: Lee", "W: lee", "W:  Lee", "W: L E E ", "W: Lee\u{a0}"],
   ["W: Núñez", "W: NÚÑEZ", "W: núñez", "W: Nu\u{301}n\u{303}ez"],
   ["W: Van Strauß", "W: VanStrauß", "W: VAN STRAUSS"],
@@ -882,7 +897,7 @@ const listed_people: List<(Text, List<Size>)> = [("Governor", [0, 1, 3]), ("Asse
 
 fn mapping_with_people() -> Text {
   candidates = listed_people.map(((_, people)) => {
-    listed = people.map(person => "\{\"name\": \"{spellings[person][0]}\"}")
+    listed = people.map(person => "\{\"name\": \"{ways_to_spell[person][0]}\"}")
     `{"name": "W: Other", "prefix": "W: "}, ` + listed.join(", ")
   })
 
@@ -898,8 +913,8 @@ test "each other spelling of a listed name is warned of once, and no other name 
   for _ in 0..rng.below(60) {
     group = ["Town Hall", "School", "Mail"][rng.below(3)]
     (contest, people) = listed_people[rng.below(2)]
-    person = rng.below(spellings.size)
-    name = spellings[person][rng.below(spellings[person].size)]
+    person = rng.below(ways_to_spell.size)
+    name = ways_to_spell[person][rng.below(ways_to_spell[person].size)]
     if not rows.add((group, contest, name)) { continue }
 
     title = if contest == "Governor" and rng.below(2) == 0 {
@@ -909,7 +924,7 @@ test "each other spelling of a listed name is warned of once, and no other name 
     }
 
     export.add("{group},A,{title},{name},,{["7,yes", "0,yes", ",yes", "7,no"][rng.below(4)]}\n")
-    listed = spellings[person][0]
+    listed = ways_to_spell[person][0]
     if people.has(person) and name != listed and warned.add((contest, name)) {
       stderr.add(spelling_warning(export.count("\n"), contest, name, listed))
     }
@@ -920,5 +935,14 @@ test "each other spelling of a listed name is warned of once, and no other name 
     write_file("export", export)
     result = run_command("map export out")
     expect result.exit_code == 0 and result.stderr == stderr
+  })
+}
+
+test "a spelling with a line break is still warned of in one line" with scenarios {
+  with_tool(() => {
+    write_mapping_with_lee()
+    write_file("export", "{sample_export}Town Hall,A,Governor,\"Write-in: \nLee\",,7,yes\n")
+    expect run_command("map export out").stderr
+      == spelling_warning(29, "Governor", `Write-in: \x0aLee`, "Write-in: Lee")
   })
 }

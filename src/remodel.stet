@@ -2,6 +2,7 @@
 import ./contests { Contest }
 import ./county_export
 import ./mapping { Mapping }
+import ./spellings { Misspelling }
 import ./tally { SourceCounts, Unit }
 
 // The writers take nothing but these, and no other module can make or change one.
@@ -19,6 +20,7 @@ spec fn has_state_id(contest: Contest) -> [Bool] {
 pub data Remodeled {
   results: List<ContestResult>,  // in the mapping's order
   blanked_source_count: Size,    // how many sources had their zeros treated as blank
+  misspellings: List<Misspelling>,
 }
 
 // Each contest has its own units, so a source only combines cells in the contests on its ballot.
@@ -57,7 +59,11 @@ pub fn into_units(export: Str, county: Mapping) -> Remodeled {
   var results = List<ContestResult>()
   for at, sources in parsed.by_contest { results.push(ContestResult(county.contests[at], sources)) }
 
-  Remodeled { results, blanked_source_count: parsed.blanked_source_count }
+  Remodeled {
+    results,
+    blanked_source_count: parsed.blanked_source_count,
+    misspellings: parsed.misspellings,
+  }
 }
 
 fn ContestResult.new(contest: Contest, sources: [SourceCounts]) -> ContestResult {
