@@ -946,3 +946,25 @@ test "a spelling with a line break is still warned of in one line" with scenario
       == spelling_warning(29, "Governor", `Write-in: \x0aLee`, "Write-in: Lee")
   })
 }
+
+test "an earlier results.csv that has lost rows doesn't hide a setback" with scenarios {
+  with_tool(() => {
+    write_file("sent/results.csv", expected_results.lines()[..4].join("\n") + "\n")
+    write_file("export", sample_export.replace("REP,205", "REP,20"))
+    expect_refusal("--since sent", 1, [
+      "sent/results.csv: line 4: GOV in P1:mail+P2:mail has no row for stone, but another unit has",
+    ])
+  })
+}
+
+test "an earlier unit has every candidate, and one status" with scenarios {
+  (sent, problem) = each(
+    (sent_results.lines()[..4].join("\n") + "\n", "has no row for stone, but another unit has"),
+    (sent_results.replace("complete,stone,7", "partial,stone,"), "has rows that differ in status"),
+  )
+  with_sent(sent, ["9,3,8,0,15", "20,1,0,0,18", "11,1,2,0,9"], () => {
+    expect_refusal("--since sent", 1, [
+      "sent/results.csv: line 4: GOV in P1:mail+P2:mail {problem}",
+    ])
+  })
+}
