@@ -1,3 +1,5 @@
+import random
+
 const sample_results: Str = embed "../example/expected/results.csv"
 const header = "county,contest,unit,status,candidate,votes\n"
 
@@ -105,4 +107,54 @@ test "a damaged file is read or refused by line, and never panics" (position: u1
   var damaged = copy sample_results.replace("Alder", "Elm").bytes
   damaged[Int(position) % damaged.size] = byte
   expect problems_in(damaged.utf8_lossy()).all(problem => problem.contains("line "))
+}
+
+data Row { contest: Text, unit: Text, status: Text, candidate: Text }
+
+// A whole file's rows, with a few lost or given another status, and perhaps in another order.
+fn damaged_rows(edit rng: random.Rng) -> List<Row> {
+  statuses: List<Text> = ["complete", "partial", "unreported"]
+  var rows = List<Row>()
+  for contest in 0..=rng.below(2) {
+    candidate_count = 1 + rng.below(3)
+    for unit in 0..=rng.below(3) {
+      usual = statuses[rng.below(3)]
+      for candidate in 0..candidate_count {
+        if rng.below(8) == 0 { continue }
+        status = if rng.below(8) == 0 { statuses[rng.below(3)] } else { usual }
+        rows.push(Row {
+          contest: "k{contest}",
+          unit: "P{unit}:poll",
+          status,
+          candidate: "n{candidate}",
+        })
+      }
+    }
+  }
+
+  if rng.below(2) == 0 { rng.shuffle(edit rows) }
+  rows
+}
+
+fn Row.is_in_damaged_unit(self, rows: [Row]) -> Bool {
+  in_contest = rows.filter(row => row.contest == @contest)
+  in_unit = in_contest.filter(row => row.unit == @unit)
+  in_unit.any(row => row.status != @status)
+    or in_contest.any(other => not in_unit.any(row => row.candidate == other.candidate))
+}
+
+test "a file is refused for just the units that its other rows show to be damaged" (seed: u32) {
+  var rng = random.new(seed)
+  rows = damaged_rows(edit rng)
+  lines = rows.map(row => {
+    votes = if row.status == "complete" { "1" } else { "" }
+    "Elm,{row.contest},{row.unit},{row.status},{row.candidate},{votes}\n"
+  })
+
+  problems = problems_in(header + lines.join(""))
+  expect problems.is_empty() == not rows.any(row => row.is_in_damaged_unit(rows))
+  for row in rows {
+    is_named = problems.any(problem => problem.contains(": {row.contest} in {row.unit} "))
+    expect is_named == row.is_in_damaged_unit(rows)
+  }
 }
