@@ -70,7 +70,8 @@ None.
 - The sums in "Changes since the earlier run" are of figures for the state, and not of received
   votes. So they're plain numbers, like the Exported column, even while other units are out.
 - An earlier results.csv is also refused if an id is blank or has a control character, a unit names
-  a cell twice, or its votes don't add up in 64 bits. Its rows aren't checked against the mapping.
+  a cell twice, or its votes don't add up in 64 bits. Its rows aren't checked against the mapping,
+  and may be in any order. A unit that lacks several candidates is named once, with the first.
 - A row of an earlier changes.csv is malformed if its ids or unit would be in a results.csv, its
   `change` doesn't follow from `was` and `now`, or it's a setback with no reason or another change
   with one. A repeated row is accepted. The file isn't checked against the results.csv beside it.

@@ -48,6 +48,10 @@ with each changed candidate's earlier and present sums.
 - A correction with a blank reason, or that matches no setback, is a mistake. So is an earlier
   results.csv with another header or county, a malformed or repeated row, or no final line ending.
   These exit with 1, even if a setback has no reason too.
+- An earlier results.csv is refused in the same way if a unit's rows differ in status, or it lacks a
+  candidate that another unit of its contest has. That catches only some damage. It can't see a
+  changed number, a unit or a contest that's lost whole, or a candidate who's lost from every unit,
+  as when the file is cut inside a contest's first unit.
 - Write new corrections for each run. With `--corrections`, the earlier folder's changes.csv is read
   too, if it has one. A correction that matches a setback there, and has exactly that setback's
   reason, is `already used`, and exits with 1. So does a changes.csv with another header or county,
@@ -210,10 +214,11 @@ line or write-in name. These are proved for every mapping and export that the pr
   saves only once its inputs are accepted, and prints its summary after that. It exits with 0 just
   when the save succeeded.
 
-**The proofs can't know that a file is whole.** One that's cut short at the end of a line is
-accepted. If an export loses a write-in row that way, its unit can be complete with too few votes.
-If an earlier results.csv loses a row, that figure counts as `new`, and needs no reason even if it
-fell.
+**The proofs can't know that a file is whole.** One that's cut short at the end of a line is usually
+accepted. If an export loses a write-in row that way, or a row under `zero_if_missing`, its unit can
+be complete with too few votes. If an earlier results.csv loses a row and its other rows don't show
+that, the figure counts as `new`, and needs no reason even if it fell. If an earlier changes.csv
+loses a row, or is removed, that reason can be used again.
 
 The proofs start from what Stet's JSON and CSV readers return, and stop at the rows that are given
 to its CSV writer. They don't rule out a crash. These are only tested:

@@ -1,6 +1,6 @@
 // Reads the figures in a run's results.csv.
 import csv
-import ./csv_input { InvalidRow, cell }
+import ./csv_input { InvalidFile, InvalidRow, cell }
 import ./mapping
 import ./names { Name }
 import ./state_files { results_columns }
@@ -29,6 +29,7 @@ pub fn sums_by_candidate(figures: Figures) -> Map<CandidateId, Int> {
 // changed since then, so nothing else in the file has to agree with it.
 pub fn parse(text: Str, county_name: Str) -> Figures {
   var figures: Figures = Map(), blanks = Set<FigureId>(), total_votes = 0
+  var by_contest = Map<Text, ContestRows>()
   csv_input.read_rows(
     text,
     names => csv_input.header_mistakes(names, results_columns),
@@ -38,7 +39,9 @@ pub fn parse(text: Str, county_name: Str) -> Figures {
         fail InvalidRow { message: "an earlier row has the same contest, unit and candidate" }
       }
 
-      if parse_votes(cell(row, "status"), cell(row, "votes")) is some(votes) {
+      status = parse_status(cell(row, "status"))
+      by_contest.get_or_insert_by(id.contest, () => ContestRows {}).add(id, status, row.line)
+      if parse_votes(status, cell(row, "votes")) is some(votes) {
         // An export with more is refused too. So no later sum can overflow.
         total_votes = total_votes.checked_add(votes)
           else fail InvalidRow { message: "there are too many votes to add up" }
@@ -49,7 +52,41 @@ pub fn parse(text: Str, county_name: Str) -> Figures {
     },
   )
 
+  check_units(by_contest, id => figures.has(id) or blanks.has(id))
   figures
+}
+
+type ContestRows { candidates: Set<Text> = Set(), units: Map<Text, UnitRows> = Map() }
+type UnitRows { first_line: Size, status: Status, has_one_status: Bool = true, count: Int = 0 }
+
+fn ContestRows.add(edit self, id: FigureId, status: Status, line: Size) {
+  _ = @candidates.add(id.candidate)
+  edit unit = @units.get_or_insert(id.unit, UnitRows { first_line: line, status })
+  unit.count += 1
+  if status != unit.status { unit.has_one_status = false }
+}
+
+// A figure that's lost from the file would come back as new, however far it had fallen.
+fn check_units(by_contest: Map<Text, ContestRows>, has_row: fn(FigureId) -> Bool) {
+  var messages = List<Text>()
+  for contest, rows in by_contest {
+    for unit, own in rows.units {
+      if not own.has_one_status {
+        messages.push("line {own.first_line}: {contest} in {unit} has rows that differ in status")
+      }
+
+      if own.count == rows.candidates.size { continue }
+      for candidate in rows.candidates {
+        if has_row(FigureId { contest, unit, candidate }) { continue }
+        messages.push(
+          "line {own.first_line}: {contest} in {unit} has no row for {candidate}, but another unit has"
+        )
+        break
+      }
+    }
+  }
+
+  if not messages.is_empty() { fail InvalidFile { messages } }
 }
 
 pub fn parse_id(row: csv.Reader, county_name: Str) -> FigureId {
@@ -74,7 +111,11 @@ fn state_id(text: Str) -> Name {
   Name.of(text) else fail InvalidRow { message: "\"{text}\" isn't a state id" }
 }
 
-fn parse_votes(status: Str, votes: Str) -> Votes? {
+fn parse_status(name: Str) -> Status {
+  Status.from_name(name) else fail InvalidRow { message: "unknown status \"{name}\"" }
+}
+
+fn parse_votes(status: Status, votes: Str) -> Votes? {
   // A blank is never read as a zero, nor a number as a blank.
   claim if succeeds {
     match result {
@@ -83,14 +124,13 @@ fn parse_votes(status: Str, votes: Str) -> Votes? {
     }
   }
 
-  known = Status.from_name(status) else fail InvalidRow { message: "unknown status \"{status}\"" }
-  if known is :complete {
+  if status is :complete {
     return votes.parse_digits(10)
       else fail InvalidRow { message: "\"{votes}\" isn't a number of votes" }
   }
 
   if not votes.is_empty() {
-    fail InvalidRow { message: "a row that's {status} can't have votes" }
+    fail InvalidRow { message: "a row that's {status.name} can't have votes" }
   }
 
   none

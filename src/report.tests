@@ -93,9 +93,8 @@ test "a changed candidate's sums have all their figures, and a sum of no figures
     Alder,AD7,P1:poll,complete,okafor,1000
     Alder,AD7,P2:poll,complete,okafor,200
     Alder,GOV,P1:poll,complete,stone,7
-    Alder,GOV,P1:poll,unreported,reyes,
     """
-  present = earlier.replace("200", "234").replace("unreported,reyes,", "complete,reyes,0")
+  present = earlier.replace("200", "234") + "\nAlder,GOV,P1:poll,complete,reyes,0"
   compared = Comparison(figures_in(earlier), figures_in(present), [], [])
   expect changed_candidates(mapping.parse(sample_mapping), compared).lines()
     == ["GOV  reyes    none      0", "AD7  okafor  1,200  1,234"]
