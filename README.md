@@ -248,7 +248,7 @@ corrections, with and without a change of mapping.
 
 That the votes fit in 64 bits is checked at run time, and an export with more is refused. A county
 of 5,000 precincts and 2.4 million rows takes about 2 seconds and 300 MB. Comparing two of its runs
-takes about 3 seconds and 450 MB, or 5 seconds and 700 MB if all 800,000 figures fall and there are
-200,000 corrections. A county with 700 vote centers that each serve 1,200 precincts, and 60
-contests, takes about 2 seconds and 60 MB. An export of 3.5 million rows, half of them write-in
-rows, takes about 4 seconds and 450 MB.
+takes about 3 seconds and 500 MB, or 5 seconds and 700 MB if all 800,000 figures fall and there are
+200,000 corrections. If they all fell in the earlier run too, it's 9 seconds and 800 MB. A county
+with 700 vote centers that each serve 1,200 precincts, and 60 contests, takes about 2 seconds and
+60 MB. An export of 3.5 million rows, half of them write-in rows, takes about 4 seconds and 500 MB.

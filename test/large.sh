@@ -70,14 +70,25 @@ lowered=$(($(wc -l < expected-changes)))
 test "$lowered" -gt 790000
 tr -d , < summary | grep -qx "Since the earlier run: 0 new 0 raised $lowered lowered 0 withdrawn"
 
+# A third run with the same corrections finds every one of them in that changes.csv.
+code=0
+"$PROGRAM" mapping.json export.csv reused --since lowered --corrections corrections.csv \
+  2> refusal || code=$?
+test "$code" = 1
+test "$(grep -c 'already used' refusal)" = 200000
+
 # The same votes as write-ins: a million rows take a name that no other source has, and one source
 # has half a million more names. The state gets the same figures, and one more for each of those.
-sed 's/"parties":\["R","C"\]/"prefix":"W: "/' mapping.json > prefix.json
+# Each contest also has a certified write-in with no rows, whom one of those names misspells.
+sed 's/"parties":\["R","C"\]/"prefix":"W: "},{"name":"W: NAME 7","zero_if_missing":true/' \
+  mapping.json > prefix.json
 awk -F, -v OFS=, '
   $4 == "bo" { print $1, $2, $3, "W: " NR, "", $6; if ($5 == "R") print $1, $2, $3, $4, "", 0; next }
   { print }
   END { for (i = 1; i <= 500000; i++) print "Poll 1,V,K1,W: Name " i ",,1" }
 ' export.csv > write-ins.csv
-"$PROGRAM" prefix.json write-ins.csv write-ins > summary
+"$PROGRAM" prefix.json write-ins.csv write-ins > summary 2> warnings
+test "$(($(wc -l < warnings)))" = 1
+grep -qF 'in "K1", "W: Name 7" differs from "W: NAME 7"' warnings
 awk -F, -v OFS=, '$2 == "K1" && $3 == "P1:poll" && $5 == "bo" { $6 += 500000 } { print }' \
   out/results.csv | cmp - write-ins/results.csv
