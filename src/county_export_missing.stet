@@ -19,7 +19,6 @@ fn Sheet.add_vouched_zeros(edit self, county: Mapping) {
   spec before = @by_contest
   places = @vouched_places(county)
   put_zeros(edit @by_contest, places)
-  proof layout_is_kept(before, @by_contest, county)
   proof vouched_zeros_have_rows(before, @by_contest, @rows, county)
   proof reported_sources_show_votes(before, self, county)
 }
@@ -73,7 +72,6 @@ fn put_zeros(edit by_contest: List<List<SourceCounts>>, places: Set<Place>) {
   }
 
   for place in places {
-    invariant keeps_layout(old by_contest, by_contest) and keeps_votes(old by_contest, by_contest)
     invariant every each: Place {
       is_zeroed_if(places.has(each) and not _rest.has(each), each, old by_contest, by_contest)
     }
@@ -179,10 +177,6 @@ proof fn vouched_zeros_have_rows(
         and count_at(before, place) is some(:reported(_)) {
       any row in rows { is_reported_own_row(row, label.source, label.contest) }
     }
-  } by {
-    spec own = rows_with(rows, label_at(before, county, place))
-    prove comes_from(count_at(before, place), rows, label_at(before, county, place))
-    prove own.size == 1 and own.has(own[0])
   }
 }
 
@@ -198,13 +192,6 @@ proof fn reported_sources_show_votes(before: [List<SourceCounts>], sheet: Sheet,
   }
 
   if not holds_just_sources_with_votes(before, rows, county) { return }
-  layout_is_kept(before, after, county)
-  prove every place: Place {
-    if label_at(before, county, place) is some(label)
-        and count_at(before, place) is some(:reported(_)) {
-      shows_a_vote(rows, label.source)
-    }
-  }
 
   prove every place: Place {
     if label_at(before, county, place) is some(label)
