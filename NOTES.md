@@ -31,8 +31,8 @@ None.
     except where it's refused by rule 14 or 15, or for a damaged earlier run.
 14. No saved run has an uncovered cell that its mapping doesn't name.
 15. No saved run reuses a correction that the earlier changes.csv shows.
-16. A missing row is 0 only under `zero_if_missing`, beside a reported row of the prefix's candidate.
-    The mapping vouches for that 0, so it counts as reported.
+16. A missing row is 0 only under `zero_if_missing`, beside a reported row of the prefix's
+    candidate. The mapping vouches for that 0, so it counts as reported.
 
 ## Other rules
 - The county's total for a candidate is the sum of the export's rows.
@@ -72,9 +72,9 @@ None.
 - An earlier results.csv is also refused if an id is blank or has a control character, a unit names
   a cell twice, or its votes don't add up in 64 bits. Its rows aren't checked against the mapping,
   and may be in any order. A unit that lacks several candidates is named once, with the first.
-- A row of an earlier changes.csv is malformed if its ids or unit would be in a results.csv, its
-  `change` doesn't follow from `was` and `now`, or it's a setback with no reason or another change
-  with one. A repeated row is accepted. The file isn't checked against the results.csv beside it.
+- A row of an earlier changes.csv is malformed if a results.csv couldn't have its ids or its unit,
+  its `change` doesn't follow from `was` and `now`, or it's a setback with no reason or another
+  change with one. A repeated row is accepted. The file isn't checked against its results.csv.
 - CR LF, a byte-order mark and empty lines are accepted in an earlier run's files, as in the export.
 - A correction's contest, precinct or method is blank only if it's empty. Spaces match nothing.
 - A correction that matches a setback is no mistake just because an earlier line gives the reason,

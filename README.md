@@ -73,7 +73,7 @@ This is JSON, written before the election. Start from [the example](example/mapp
 |-|-|
 | `county`, `precincts`, `methods` | The state's names. A precinct or a method can't have `+` or `:` in it. |
 | `contests` | Each has the county's `name`, any `aliases` that the export uses, a `state_id` and `candidates`. |
-| a contest's `candidates` | Each has the county's `name`, a `state_id`, and either any `parties` whose lines they're on or a `prefix` for write-ins, or `zero_if_missing` for a certified write-in. |
+| a contest's `candidates` | Each has the county's `name`, a `state_id`, and at most one of these: the `parties` whose lines they're on, a `prefix` for write-ins, or `zero_if_missing` for a certified write-in. |
 | `ballot_versions` | Each has a `name`, the `precincts` that use it and the `contests` on it. |
 | `counting_groups` | Each has a `name`, `methods` and `precincts`. Add `ballot_versions` if it counts only some of those that its precincts use. |
 | `left_out` | The cells that no group covers, if there are any, as in `["P2:poll"]`. |
@@ -113,8 +113,8 @@ With these rows, Write-in has 6 votes at the Town Hall, and Lee has 4:
 - If a write-in row's name differs only in case or spaces from a listed candidate's, other than the
   prefix's own, a line on standard error says so once the files are saved. There's one for each
   contest and spelling, with both names and the first line that has it. **The votes still go to the
-  prefix's candidate,** and the run exits with 0, so mend the export and run again. Any other
-  difference gets no warning, such as `Li` for `Lee`, `Nunez` for `Núñez` or an added initial.
+  prefix's candidate,** and the run exits with 0, so mend the export and run again. There's no
+  warning for other letters, as in `Li` for `Lee`, `Nunez` for `Núñez` or an added initial.
 - A source may have any number of write-in rows, or none, but their `party` has to be blank. The
   candidate's own row is still expected. A unit isn't complete while that row, or a write-in row
   that the export has, is unreported.

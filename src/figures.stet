@@ -79,7 +79,8 @@ fn check_units(by_contest: Map<Text, ContestRows>, has_row: fn(FigureId) -> Bool
       for candidate in rows.candidates {
         if has_row(FigureId { contest, unit, candidate }) { continue }
         messages.push(
-          "line {own.first_line}: {contest} in {unit} has no row for {candidate}, but another unit has"
+          "line {own.first_line}: {contest} in {unit} has no row for {candidate}, "
+            + "but another unit has"
         )
         break
       }
