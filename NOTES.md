@@ -16,23 +16,20 @@ None.
    lines and write-in rows, in every source that touches the unit.
 3. No detail is given up needlessly: cells are combined only where a source forces it.
 4. A unit is complete only when all its sources have reported, and then the state gets its figures.
+   Without a `reported` column, a source that shows no vote anywhere in the export hasn't reported.
 5. An unreported count never appears as zero, even in a total whose other counts are reported zeros.
+   A missing row is 0 only under `zero_if_missing`, beside a reported row of the prefix's candidate.
+   The mapping vouches for that 0, so it counts as reported.
 6. A run's files appear together or not at all, and a run never replaces anything.
-7. Without a `reported` column, no unit is complete while one of its sources shows no vote anywhere
-   in the export.
-8. A total of received votes in the report is a plain number only when all its counts are reported.
-9. Applying changes.csv to the earlier figures gives exactly this run's figures, and it lists no
+7. A total of received votes in the report is a plain number only when all its counts are reported.
+8. Applying changes.csv to the earlier figures gives exactly this run's figures, and it lists no
    unchanged one.
-10. With `--since`, no saved run has a setback without a matching reason.
-11. `--since` and `--corrections` never alter results.csv or completeness.csv.
-12. A write-in row adds to its one candidate, in its own contest and source. A name that the contest
+9. With `--since`, no saved run has a setback without a matching reason, or reuses a correction that
+   the earlier changes.csv shows.
+10. `--since` and `--corrections` never alter results.csv or completeness.csv.
+11. A write-in row adds to its one candidate, in its own contest and source. A name that the contest
     lists is never taken by a prefix.
-13. A mapping with no prefix gives exactly the answers that it gave before there were prefixes,
-    except where it's refused by rule 14 or 15, or for a damaged earlier run.
-14. No saved run has an uncovered cell that its mapping doesn't name.
-15. No saved run reuses a correction that the earlier changes.csv shows.
-16. A missing row is 0 only under `zero_if_missing`, beside a reported row of the prefix's
-    candidate. The mapping vouches for that 0, so it counts as reported.
+12. No saved run has an uncovered cell that its mapping doesn't name.
 
 ## Other rules
 - The county's total for a candidate is the sum of the export's rows.

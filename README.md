@@ -174,14 +174,14 @@ line or write-in name. These are proved for every mapping and export that the pr
 - **Sources.** There's exactly one for each ballot version that a group counts, with just the
   precincts, methods and contests that the mapping gives it. In every precinct that uses a version,
   at least one group counts it.
-- **Uncovered cells (rule 14).** `left_out` names each uncovered cell once, and nothing else.
+- **Uncovered cells (rule 12).** `left_out` names each uncovered cell once, and nothing else.
 - **Rows.** Each row of the export is counted once, for its own source, contest, candidate and party
   line. It's reported just when it has a number and is marked `yes`, or, without a `reported`
   column, when it has a number and its source has a vote.
-- **Missing rows (rule 16).** A listed candidate's count that has no row is a reported 0 just when
+- **Missing rows (rule 5).** A listed candidate's count that has no row is a reported 0 just when
   they have `zero_if_missing` and the own row of the prefix's candidate is reported, in that source
   and contest. Otherwise it's unreported.
-- **Write-ins (rule 12).** A name that the contest lists goes to that candidate. Any other goes to
+- **Write-ins (rule 11).** A name that the contest lists goes to that candidate. Any other goes to
   the one whose prefix it begins with. No source has the same write-in name twice in a contest.
 - **No vote is lost (rule 1).** Each candidate's exported and withheld votes add up exactly to the
   votes in that candidate's rows, including write-in rows.
@@ -189,7 +189,7 @@ line or write-in name. These are proved for every mapping and export that the pr
   all that overlap it. A figure is the exact sum of the candidate's counts in the unit's sources.
 - **Units are as small as they can be (rule 3).** None could be split without dividing a source.
   None is empty, and no two overlap.
-- **Complete units (rules 4 and 7).** A unit is complete just when all its counts are reported. A
+- **Complete units (rule 4).** A unit is complete just when all its counts are reported. A
   figure is exported just when its unit is complete and its candidate has a state id. Without a
   `reported` column, every source of a complete unit has a vote in some row.
 - **No false zeros for the state (rule 5).** A row of results.csv has its candidate's exact votes if
@@ -197,18 +197,18 @@ line or write-in name. These are proved for every mapping and export that the pr
 - **The state's files.** In the state's contests, every unit has a row in completeness.csv, and one
   in results.csv for each candidate with a state id. There are no other rows. A row says `complete`
   just when its unit is, and the `sources` and `reported` columns are right.
-- **Totals for the report (rule 8).** A total of received votes is a plain number just when all its
+- **Totals for the report (rule 7).** A total of received votes is a plain number just when all its
   counts are reported, so `0` means reported zeros. For a candidate with any votes, the county
   total, exported and withheld votes are right, and add up. Putting these totals in the right places
   in the report is only tested.
-- **Changes (rule 9).** Applying changes.csv to the earlier figures gives exactly this run's. Each
+- **Changes (rule 8).** Applying changes.csv to the earlier figures gives exactly this run's. Each
   figure that differs has one row, with the right kind of change and both numbers, and no other
   figure has any.
-- **Setbacks (rules 10 and 15).** With `--since`, a run saves only if each setback matches a
+- **Setbacks (rule 9).** With `--since`, a run saves only if each setback matches a
   correction, each correction matches a setback, and none matches a setback that was read from the
   earlier changes.csv and has its reason. If so, the comparison passes. A setback's row has the
   first matching line's reason, and any other row has a blank.
-- **The options (rule 11).** Once the votes are in units, `--since` and `--corrections` have no
+- **The options (rule 10).** Once the votes are in units, `--since` and `--corrections` have no
   effect on results.csv or completeness.csv. That they have none before then is only tested.
 - **Saving.** The program only ever saves a whole folder, and never asks to replace anything. A run
   saves only once its inputs are accepted, and prints its summary after that. It exits with 0 just
@@ -230,11 +230,10 @@ to its CSV writer. They don't rule out a crash. These are only tested:
   and methods, whether a row says `partial` or `unreported`, and the `waiting_for` column.
 - The summary and the rest of the report, including the votes in a party line's total, the section
   on changes, and what's listed as still being counted or left out.
-- That a mapping with no prefix gives the answers that it gave before there were prefixes (rule 13),
-  and that no write-in name is saved.
+- That no write-in name is saved.
 - The warning about zeros, the number of sources that it gives, and the warnings about spellings.
 - Reading the figures from a results.csv, the setbacks from a changes.csv and the lines from the
-  corrections, which rules 9, 10 and 15 rely on, and refusing any of those files. That this run's
+  corrections, which rules 8 and 9 rely on, and refusing any of those files. That this run's
   results.csv can be read back is checked on every comparison.
 - Which exit code a refused comparison gets, and the setbacks that it lists.
 - That each file is saved under its own name in the folder that you gave, and that they appear

@@ -88,8 +88,8 @@ pub fn Unit.cells(self) -> List<Cell> {
   cells.keys().sorted()
 }
 
-// Rules 1 to 5 of NOTES.md, for one contest's units. `is_for_state` says, for each candidate,
-// whether the state takes that candidate's votes.
+// Rules 1 to 5 of NOTES.md, for one contest's units, once county_export has decided which counts
+// are reported. `is_for_state` says, for each candidate, whether the state takes their votes.
 pub spec fn keeps_the_rules(units: [Unit], sources: [SourceCounts], is_for_state: [Bool]) -> Bool {
   // No vote is lost or counted twice.
   adds_up = every candidate in 0..is_for_state.size {
