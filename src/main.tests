@@ -5,35 +5,23 @@ import server/scenarios {
   start_command, write_file,
 }
 import sim
+import ./command_tests/counties {
+  birch_export, birch_mapping, elm_export, elm_mapping, elm_mapping_with, expected_results,
+  sample_export, sample_mapping, withheld_write_ins,
+}
+import ./command_tests/helpers {
+  expect_refusal, expect_summary, has_saved_line, refused, saved_text, spelling_warning, with_tool,
+  zeros_warning,
+}
 import ./comparison_model
 import ./generated_county { County, without_last_column }
+import ./report_lines { squeezed_lines }
 
-const sample_mapping: Str = embed "../example/mapping.json"
-const sample_export: Str = embed "../example/export.csv"
-const expected_results: Str = embed "../example/expected/results.csv"
 const expected_completeness: Str = embed "../example/expected/completeness.csv"
 const expected_report: Str = embed "../example/expected/report.txt"
 const second_export: Str = embed "../example/second-run/export.csv"
 const second_corrections: Str = embed "../example/second-run/corrections.csv"
 const empty_export = "counting_group,ballot_version,contest,candidate,votes\n"
-
-fn with_tool(scene: fn()) {
-  scenarios.run(
-    main,
-    autostart: false,
-    files: [("map", sample_mapping), ("export", sample_export), ("empty", empty_export)],
-    scene,
-  )
-}
-
-fn refused(exit_code: Int, message: Str) -> CommandResult {
-  CommandResult { exit_code, stderr: "county-results: {message}\n" }
-}
-
-fn zeros_warning(sources: Str) -> Text {
-  "county-results: the zeros of {sources} with no votes were treated as blank. "
-    + "A `reported` column can confirm real zeros\n"
-}
 
 test "the example" with scenarios {
   with_tool(() => {
@@ -95,6 +83,7 @@ test "input that's wrong or absent writes nothing" with scenarios {
 test "neither an earlier run nor an input is replaced" with scenarios {
   with_tool(() => {
     expect run_command("map export out").exit_code == 0
+    write_file("empty", empty_export)
     for target in ["out", "export"] {
       expect run_command("map empty {target}")
         == refused(3, "{target}: it already exists, and each run needs a new folder")
@@ -145,136 +134,94 @@ test "whatever fails, a run's files appear together or not at all" with scenario
 }
 
 test "two runs into one folder don't mix their files" with scenarios {
-  with_tool(() => check_concurrent("map export out", "map empty out"))
-}
-
-// A second county, in which one group has two sources and the levy is on just one of their ballots.
-const elm_mapping = `
-  {"county": "Elm", "precincts": ["P1", "P2"], "methods": ["poll", "mail"],
-    "contests": [
-      {"name": "Governor", "state_id": "GOV", "candidates": [
-        {"name": "Reyes", "state_id": "reyes", "parties": ["DEM", "WFP"]},
-        {"name": "Stone", "state_id": "stone", "parties": ["REP"]},
-        {"name": "Write-in"}]},
-      {"name": "Judge", "state_id": "JDG", "candidates": [{"name": "Kim", "state_id": "kim"}]},
-      {"name": "Levy", "candidates": [{"name": "Yes"}, {"name": "No"}]}],
-    "ballot_versions": [
-      {"name": "A", "precincts": ["P1"], "contests": ["Governor", "Judge"]},
-      {"name": "B", "precincts": ["P2"], "contests": ["Governor", "Levy"]}],
-    "counting_groups": [
-      {"name": "Hall", "methods": ["poll"], "precincts": ["P1"]},
-      {"name": "School", "methods": ["poll"], "precincts": ["P2"]},
-      {"name": "Mail", "methods": ["mail"], "precincts": ["P1", "P2"]}]}
-  `
-
-const elm_sources: List<Text> = ["Hall,A", "School,B", "Mail,A", "Mail,B"]
-
-// Each source's votes are in the order of its ballot. If they stop early, the rest have no row.
-fn elm_export(votes_by_source: [Str; 4], has_reported_column: Bool = false) -> Text {
-  governor: List<Text> = [
-    "Governor,Reyes,DEM", "Governor,Reyes,WFP", "Governor,Stone,REP", "Governor,Write-in,",
-  ]
-  (heading, mark) = if has_reported_column { (",reported", ",yes") } else { ("", "") }
-  var text = "counting_group,ballot_version,contest,candidate,party,votes{heading}\n"
-  for id, source in elm_sources {
-    others: List<Text> = if source.ends_with("A") {
-      ["Judge,Kim,"]
-    } else {
-      ["Levy,Yes,", "Levy,No,"]
-    }
-
-    lines = governor + others
-    for at, votes in votes_by_source[id].split(',').list() {
-      text.add("{source},{lines[at]},{votes}{mark}\n")
-    }
-  }
-
-  text
-}
-
-fn with_elm(export: Str, scene: fn()) {
-  scenarios.run(main, autostart: false, files: [("map", elm_mapping), ("export", export)], scene)
-}
-
-fn expect_elm(export: Str, summary: Str, stderr: Str = "") {
-  with_elm(export, () => {
-    expect run_command("map export out") == CommandResult { stdout: "Elm: {summary}\n", stderr }
+  with_tool(() => {
+    write_file("empty", empty_export)
+    check_concurrent("map export out", "map empty out")
   })
 }
 
 test "a source with nothing but zeros hasn't reported" with scenarios {
-  expect_elm(
-    elm_export(["10,2,8,1,15", "0,0,0,0,0,0", "5,1,4,0,7", "6,0,3,0,4,2"]),
-    "5 of 6 units complete, 61 votes exported, 7 withheld",
-    zeros_warning("1 source"),
-  )
+  export = birch_export(["10,2,8,1,15", "0,0,0,0,0,0", "5,1,4,0,7", "6,0,3,0,4,2"])
+  with_tool(birch_mapping, export, () => {
+    expect_summary(
+      "Birch: 5 of 6 units complete, 61 votes exported, 7 withheld",
+      zeros_warning("1 source"),
+    )
+  })
 }
 
 test "votes on one ballot version don't confirm the group's zeros on another" with scenarios {
-  expect_elm(
-    elm_export(["10,2,8,1,15", "20,0,30,0,25,5", "0,0,0,0,0", "6,0,3,0,4,2"]),
-    "4 of 6 units complete, 94 votes exported, 37 withheld",
-    zeros_warning("1 source"),
-  )
+  export = birch_export(["10,2,8,1,15", "20,0,30,0,25,5", "0,0,0,0,0", "6,0,3,0,4,2"])
+  with_tool(birch_mapping, export, () => {
+    expect_summary(
+      "Birch: 4 of 6 units complete, 94 votes exported, 37 withheld",
+      zeros_warning("1 source"),
+    )
+  })
 }
 
 test "a vote in one contest confirms the source's zeros in another" with scenarios {
-  expect_elm(
-    elm_export(["0,0,0,0,15", "20,0,30,0,25,5", "5,1,4,0,7", "6,0,3,0,4,2"]),
-    "6 of 6 units complete, 91 votes exported, 36 withheld",
-  )
+  export = birch_export(["0,0,0,0,15", "20,0,30,0,25,5", "5,1,4,0,7", "6,0,3,0,4,2"])
+  with_tool(birch_mapping, export, () => {
+    expect_summary("Birch: 6 of 6 units complete, 91 votes exported, 36 withheld")
+  })
 }
 
 test "a vote that the state doesn't take confirms its source's zeros" with scenarios {
-  expect_elm(
-    elm_export(["10,2,8,1,15", "0,0,0,0,0,1", "0,0,0,1,0", "6,0,3,0,4,2"]),
-    "6 of 6 units complete, 44 votes exported, 9 withheld",
-  )
+  export = birch_export(["10,2,8,1,15", "0,0,0,0,0,1", "0,0,0,1,0", "6,0,3,0,4,2"])
+  with_tool(birch_mapping, export, () => {
+    expect_summary("Birch: 6 of 6 units complete, 44 votes exported, 9 withheld")
+  })
 }
 
 test "the reported column confirms a source with no votes" with scenarios {
-  expect_elm(
-    elm_export(
-      ["10,2,8,1,15", "0,0,0,0,0,0", "5,1,4,0,7", "6,0,3,0,4,2"],
-      has_reported_column: true,
-    ),
-    "6 of 6 units complete, 61 votes exported, 7 withheld",
+  export = birch_export(
+    ["10,2,8,1,15", "0,0,0,0,0,0", "5,1,4,0,7", "6,0,3,0,4,2"],
+    has_reported_column: true,
   )
+  with_tool(birch_mapping, export, () => {
+    expect_summary("Birch: 6 of 6 units complete, 61 votes exported, 7 withheld")
+  })
 }
 
 test "a blank doesn't confirm its source's zeros" with scenarios {
-  expect_elm(
-    elm_export(["0,0,0,0,", "20,0,30,0,25,5", "5,1,4,0,7", "6,0,3,0,4,2"]),
-    "4 of 6 units complete, 76 votes exported, 36 withheld",
-    zeros_warning("1 source"),
-  )
+  export = birch_export(["0,0,0,0,", "20,0,30,0,25,5", "5,1,4,0,7", "6,0,3,0,4,2"])
+  with_tool(birch_mapping, export, () => {
+    expect_summary(
+      "Birch: 4 of 6 units complete, 76 votes exported, 36 withheld",
+      zeros_warning("1 source"),
+    )
+  })
 }
 
 test "an export of nothing but zeros completes no unit, and warns just once" with scenarios {
-  expect_elm(
-    elm_export(["0,0,0,0,0", "0,0,0,0,0,0", "0,0,0,0,0", "0,0,0,0,0,0"]),
-    "0 of 6 units complete, 0 votes exported, 0 withheld",
-    zeros_warning("4 sources"),
-  )
+  export = birch_export(["0,0,0,0,0", "0,0,0,0,0,0", "0,0,0,0,0", "0,0,0,0,0,0"])
+  with_tool(birch_mapping, export, () => {
+    expect_summary(
+      "Birch: 0 of 6 units complete, 0 votes exported, 0 withheld",
+      zeros_warning("4 sources"),
+    )
+  })
 }
 
 test "the warning counts only the sources that had a zero, however it's written" with scenarios {
-  expect_elm(
-    elm_export([",,,,", "", "00", "6,0,3,0,4,2"]),
-    "1 of 6 units complete, 9 votes exported, 6 withheld",
-    zeros_warning("1 source"),
-  )
+  export = birch_export([",,,,", "", "00", "6,0,3,0,4,2"])
+  with_tool(birch_mapping, export, () => {
+    expect_summary(
+      "Birch: 1 of 6 units complete, 9 votes exported, 6 withheld",
+      zeros_warning("1 source"),
+    )
+  })
 }
 
 test "a local contest isn't shown as final just because the state's units are" with scenarios {
-  export =
-    elm_export(["10,2,8,1,15", "20,0,30,0,25,5", "5,1,4,0,7", "6,0,3,0"], has_reported_column: true)
-  with_elm(export, () => {
-    expect run_command("map export out")
-      == CommandResult { stdout: "Elm: 6 of 6 units complete, 111 votes exported, 31 withheld\n" }
-
-    text = read_file("out/report.txt") else panic("the run succeeded")
-    lines = text.lines().map(line => line.words().list().join(" "))
+  export = birch_export(
+    ["10,2,8,1,15", "20,0,30,0,25,5", "5,1,4,0,7", "6,0,3,0"],
+    has_reported_column: true,
+  )
+  with_tool(birch_mapping, export, () => {
+    expect_summary("Birch: 6 of 6 units complete, 111 votes exported, 31 withheld")
+    lines = squeezed_lines(saved_text("out/report.txt"))
     expect lines.has("Governor Reyes 44 44 0")
     expect lines.filter(line => line.starts_with("Levy")) == [
       "Levy Yes 25 so far 0 25",
@@ -285,22 +232,6 @@ test "a local contest isn't shown as final just because the state's units are" w
     ]
   })
 }
-
-// A third county, for comparing runs. Its one mail group can't be divided.
-const one_ballot_mapping = `
-  {"county": "Elm", "precincts": ["P1", "P2"], "methods": ["poll", "mail"],
-    "contests": [
-      {"name": "Governor", "state_id": "GOV", "candidates": [
-        {"name": "Reyes", "state_id": "reyes", "parties": ["DEM", "WFP"]},
-        {"name": "Stone", "state_id": "stone", "parties": ["REP"]},
-        {"name": "Write-in"}]},
-      {"name": "Judge", "state_id": "JDG", "candidates": [{"name": "Kim", "state_id": "kim"}]}],
-    "ballot_versions": [{"name": "A", "precincts": ["P1", "P2"], "contests": ["Governor", "Judge"]}],
-    "counting_groups": [
-      {"name": "Hall", "methods": ["poll"], "precincts": ["P1"]},
-      {"name": "School", "methods": ["poll"], "precincts": ["P2"]},
-      {"name": "Mail", "methods": ["mail"], "precincts": ["P1", "P2"]}]}
-  `
 
 const changes_header = "county,contest,unit,candidate,change,was,now,reason\n"
 
@@ -325,37 +256,8 @@ fn sent_before_school() -> Text {
     .replace("P2:poll,complete,kim,18", "P2:poll,unreported,kim,")
 }
 
-// The votes of Hall, School and Mail, each in the order of the ballot.
-const with_school: [Str; 3] = ["9,3,8,0,15", "20,1,0,0,18", "11,1,9,0,9"]
-const school_reset: [Str; 3] = ["10,2,8,1,15", "0,0,0,0,0", "11,1,7,0,9"]
-
-fn with_sent(sent: Str, votes_by_group: [Str; 3], scene: fn()) {
-  lines: List<Text> = [
-    "Governor,Reyes,DEM", "Governor,Reyes,WFP", "Governor,Stone,REP", "Governor,Write-in,",
-    "Judge,Kim,",
-  ]
-  var export = "counting_group,ballot_version,contest,candidate,party,votes\n"
-  for id, group in ["Hall", "School", "Mail"] {
-    for at, votes in votes_by_group[id].split(',').list() {
-      export.add("{group},A,{lines[at]},{votes}\n")
-    }
-  }
-
-  scenarios.run(
-    main,
-    autostart: false,
-    files: [("map", one_ballot_mapping), ("export", export), ("sent/results.csv", sent)],
-    scene,
-  )
-}
-
-fn expect_refusal(options: Str, exit_code: Int, messages: [Str]) {
-  stderr = messages.map(message => "county-results: {message}\n").join("")
-  expect run_command("map export out {options}") == CommandResult { exit_code, stderr }
-  expect read_file("out/results.csv") is none
-}
-
-fn saved_text(path: Str) -> Text { read_file(path) else panic("the run succeeded") }
+fn export_after_school() -> Text { elm_export(["9,3,8,0,15", "20,1,0,0,18", "11,1,9,0,9"]) }
+fn export_with_school_reset() -> Text { elm_export(["10,2,8,1,15", "0,0,0,0,0", "11,1,7,0,9"]) }
 
 fn changes_section(folder: Str) -> Text {
   text = saved_text("{folder}/report.txt")
@@ -363,7 +265,7 @@ fn changes_section(folder: Str) -> Text {
 }
 
 test "a second run lists what's new or raised, and a third lists nothing" with scenarios {
-  with_sent(sent_before_school(), with_school, () => {
+  with_tool(elm_mapping, export_after_school(), sent_before_school(), () => {
     summary = "Elm: 6 of 6 units complete, 104 votes exported, 0 withheld\n"
     expect run_command("map export out --since sent") == CommandResult {
       stdout: "{summary}Since the earlier run: 3 new, 1 raised, 0 lowered, 0 withdrawn\n",
@@ -390,7 +292,8 @@ test "a second run lists what's new or raised, and a third lists nothing" with s
 }
 
 test "a setback with no reason is listed, and nothing is written" with scenarios {
-  with_sent(sent_results.replace("kim,15", "kim,1500"), school_reset, () => {
+  sent = sent_results.replace("kim,15", "kim,1500")
+  with_tool(elm_mapping, export_with_school_reset(), sent, () => {
     expect_refusal("--since sent", 4, [
       "GOV in P2:poll, reyes: withdrawn from 21, with no reason",
       "GOV in P2:poll, stone: withdrawn from 0, with no reason",
@@ -401,7 +304,7 @@ test "a setback with no reason is listed, and nothing is written" with scenarios
 }
 
 test "an earlier run that's another county's, or can't be read, writes nothing" with scenarios {
-  with_sent(sent_results.replace("Elm", "Oak"), school_reset, () => {
+  with_tool(elm_mapping, export_with_school_reset(), sent_results.replace("Elm", "Oak"), () => {
     expect_refusal("--since sent", 1, [
       `sent/results.csv: line 2 and 8 more: the county is "Oak", not "Elm"`,
     ])
@@ -412,21 +315,21 @@ test "an earlier run that's another county's, or can't be read, writes nothing" 
 }
 
 test "whatever fails, changes.csv appears with the other files or not at all" with scenarios {
-  with_sent(sent_before_school(), with_school, () => {
+  with_tool(elm_mapping, export_after_school(), sent_before_school(), () => {
     check_all_or_nothing("map export out --since sent")
   })
 }
 
-const with_corrections = "--since sent --corrections why.csv"
+const comparison_options = "--since sent --corrections why.csv"
 
 fn write_corrections(rows: Str) {
   write_file("why.csv", "contest,precinct,method,reason\n{rows}")
 }
 
 test "one line explains a source's withdrawn figures in every contest" with scenarios {
-  with_sent(sent_results, school_reset, () => {
+  with_tool(elm_mapping, export_with_school_reset(), sent_results, () => {
     write_corrections(",P2,poll,Card reloaded\n")
-    expect run_command("map export out {with_corrections}") == CommandResult {
+    expect run_command("map export out {comparison_options}") == CommandResult {
       stdout: "Elm: 4 of 6 units complete, 63 votes exported, 1 withheld\n"
         + "Since the earlier run: 0 new, 0 raised, 0 lowered, 3 withdrawn\n",
       stderr: zeros_warning("1 source"),
@@ -442,9 +345,10 @@ test "one line explains a source's withdrawn figures in every contest" with scen
 }
 
 test "a reason for one setback doesn't let another through" with scenarios {
-  with_sent(sent_results, ["10,2,6,1,15", "20,1,0,0,18", "11,1,7,0,8"], () => {
+  export = elm_export(["10,2,6,1,15", "20,1,0,0,18", "11,1,7,0,8"])
+  with_tool(elm_mapping, export, sent_results, () => {
     write_corrections(",P1,poll,Hand recount\n")
-    expect_refusal(with_corrections, 4, [
+    expect_refusal(comparison_options, 4, [
       "JDG in P1:mail+P2:mail, kim: lowered from 9 to 8, with no reason",
     ])
   })
@@ -467,9 +371,10 @@ test "when a mapping joins two units, the old ones are withdrawn" with scenarios
     Elm,JDG,P2:mail,complete,kim,2
 
     """
-  with_sent(apart, ["10,2,6,1,17", "20,1,0,0,18", "11,1,7,0,9"], () => {
+  export = elm_export(["10,2,6,1,17", "20,1,0,0,18", "11,1,7,0,9"])
+  with_tool(elm_mapping, export, apart, () => {
     write_corrections("GOV,P1,poll,Hand recount\n,,mail,\"Mixed, so counted together\"\n")
-    expect run_command("map export out {with_corrections}") == CommandResult {
+    expect run_command("map export out {comparison_options}") == CommandResult {
       stdout: "Elm: 6 of 6 units complete, 102 votes exported, 1 withheld\n"
         + "Since the earlier run: 3 new, 1 raised, 1 lowered, 6 withdrawn\n",
     }
@@ -492,25 +397,29 @@ test "when a mapping joins two units, the old ones are withdrawn" with scenarios
 }
 
 test "a mistake in the corrections is refused, and outranks a setback" with scenarios {
-  with_sent(sent_results, ["10,2,8,1,17", "20,1,0,0,18", "11,1,7,0,8"], () => {
+  export = elm_export(["10,2,8,1,17", "20,1,0,0,18", "11,1,7,0,8"])
+  with_tool(elm_mapping, export, sent_results, () => {
     unused = "it matches no lowered or withdrawn figure"
     write_corrections("JDG,P2,mail,Ballot rejected\nJDG,P1,poll,Hand recount\n")
-    expect_refusal(with_corrections, 1, ["why.csv: line 3: {unused}"])
+    expect_refusal(comparison_options, 1, ["why.csv: line 3: {unused}"])
     write_corrections("GOV,,,Stale\n,P2,poll,Stale\n")
-    expect_refusal(with_corrections, 1, ["why.csv: line 2: {unused}", "why.csv: line 3: {unused}"])
+    expect_refusal(comparison_options, 1, [
+      "why.csv: line 2: {unused}",
+      "why.csv: line 3: {unused}",
+    ])
     write_corrections("JDG,P2,mail, \n")
-    expect_refusal(with_corrections, 1, ["why.csv: line 2: the reason is blank"])
+    expect_refusal(comparison_options, 1, ["why.csv: line 2: the reason is blank"])
   })
 }
 
 test "corrections need an earlier run, and a file that can be read" with scenarios {
-  with_sent(sent_results, school_reset, () => {
-    expect_refusal(with_corrections, 2, ["why.csv: no such file or folder"])
+  with_tool(elm_mapping, export_with_school_reset(), sent_results, () => {
+    expect_refusal(comparison_options, 2, ["why.csv: no such file or folder"])
     write_corrections("")
     result = run_command("map export out --corrections why.csv")
     expect result.exit_code == 2 and result.stderr.contains("--corrections needs --since")
     write_file("why.csv", [u8(0xff), '\n'])
-    expect run_command("map export out {with_corrections}").exit_code == 2
+    expect run_command("map export out {comparison_options}").exit_code == 2
     expect read_file("out/results.csv") is none
   })
 }
@@ -546,7 +455,7 @@ fn expect_modeled_comparison(county: County, export_seed: u32, corrections_seed:
   lines = comparison_model.random_lines(earlier, present, edit rng)
   write_file("why.csv", comparison_model.corrections_csv(lines))
 
-  result = run_command("map export out {with_corrections}")
+  result = run_command("map export out {comparison_options}")
   match comparison_model.outcome(county, earlier, earlier_changes, present, lines) {
     :refused(exit_code, message_count) => {
       expect result.exit_code == exit_code and result.stderr.lines().size == message_count
@@ -556,8 +465,7 @@ fn expect_modeled_comparison(county: County, export_seed: u32, corrections_seed:
       expect result
         == CommandResult { stdout: "{plain.stdout}{summary}\n", stderr: modeled_warnings(county) }
       expect read_file("out/changes.csv") == changes_csv
-      expect changes_section("out").lines().map(line => line.words().list().join(" "))
-        == report_rows
+      expect squeezed_lines(changes_section("out")) == report_rows
       expect read_file("out/results.csv") == present
       expect read_file("out/completeness.csv") == saved_text("plain/completeness.csv")
       expect saved_text("out/report.txt").starts_with(saved_text("plain/report.txt"))
@@ -622,33 +530,18 @@ const write_in_export = """
 
   """
 
-const withheld_write_ins = `{"name": "Write-in", "prefix": "Write-in: "}`
 const exported_write_ins = `{"name": "Write-in", "state_id": "scatter", "prefix": "Write-in: "}`
 
-// The third county, with these candidates in place of its plain write-in.
-fn with_write_ins(candidates: Str, export: Str, scene: fn()) {
-  map = one_ballot_mapping.replace(`{"name": "Write-in"}`, candidates)
-  scenarios.run(main, autostart: false, files: [("map", map), ("export", export)], scene)
-}
-
-fn expect_summary(summary: Str, stderr: Str = "") {
-  expect run_command("map export out") == CommandResult { stdout: "Elm: {summary}\n", stderr }
-}
-
-fn has_saved_line(path: Str, wanted: Str) -> Bool {
-  saved_text(path).lines().any(line => line.words().list().join(" ") == wanted)
-}
-
 test "write-in rows are withheld if their candidate has no state id" with scenarios {
-  with_write_ins(withheld_write_ins, write_in_export, () => {
-    expect_summary("6 of 6 units complete, 104 votes exported, 9 withheld")
+  with_tool(elm_mapping_with(withheld_write_ins), write_in_export, () => {
+    expect_summary("Elm: 6 of 6 units complete, 104 votes exported, 9 withheld")
     expect has_saved_line("out/report.txt", "Governor Write-in 9 0 9")
   })
 }
 
 test "write-in rows are exported with their candidate's, and their names aren't" with scenarios {
-  with_write_ins(exported_write_ins, write_in_export, () => {
-    expect_summary("6 of 6 units complete, 113 votes exported, 0 withheld")
+  with_tool(elm_mapping_with(exported_write_ins), write_in_export, () => {
+    expect_summary("Elm: 6 of 6 units complete, 113 votes exported, 0 withheld")
     expect has_saved_line("out/results.csv", "Elm,GOV,P1:mail+P2:mail,complete,scatter,6")
     for name in ["results.csv", "completeness.csv", "report.txt"] {
       expect not saved_text("out/{name}").contains("Mouse")
@@ -661,7 +554,7 @@ test "votes that move to a write-in's own row are no change" with scenarios {
     .replace("Mouse,,1", "Mouse,,2")
     .replace("Write-in,,2", "Write-in,,0")
     .replace("Nobody,,3\n", "Nobody,,3\nMail,A,Governor,Write-in: Ann Ash,,1\n")
-  with_write_ins(exported_write_ins, write_in_export, () => {
+  with_tool(elm_mapping_with(exported_write_ins), write_in_export, () => {
     expect run_command("map export out").exit_code == 0
     write_file("later", later)
     expect run_command("map later again --since out") == CommandResult {
@@ -678,14 +571,11 @@ test "a certified write-in keeps their own figures" with scenarios {
     .replace("Mail,A,Governor,Write-in: M. Mouse,,1\n", "")
     .replace("Write-in,,2", "Write-in,,0")
     .replace("Nobody", "Lee")
-  with_write_ins(
-    withheld_write_ins + `, {"name": "Write-in: Lee", "state_id": "lee"}`,
-    export,
-    () => {
-      expect_summary("6 of 6 units complete, 111 votes exported, 3 withheld")
-      expect has_saved_line("out/results.csv", "Elm,GOV,P1:poll,complete,lee,4")
-    },
-  )
+  map = elm_mapping_with(withheld_write_ins + `, {"name": "Write-in: Lee", "state_id": "lee"}`)
+  with_tool(map, export, () => {
+    expect_summary("Elm: 6 of 6 units complete, 111 votes exported, 3 withheld")
+    expect has_saved_line("out/results.csv", "Elm,GOV,P1:poll,complete,lee,4")
+  })
 }
 
 test "a name that no prefix takes, or a write-in with a party, stops the run" with scenarios {
@@ -694,19 +584,16 @@ test "a name that no prefix takes, or a write-in with a party, stops the run" wi
     ("Judge,Write-in: Goofy,", `candidate "Write-in: Goofy" in "Judge"`),
     ("Governor,Write-in: Goofy,DEM", `party "DEM" for "Write-in: Goofy" in "Governor"`),
   )
-  with_write_ins(withheld_write_ins, "{write_in_export}School,A,{row},1\n", () => {
+  with_tool(elm_mapping_with(withheld_write_ins), "{write_in_export}School,A,{row},1\n", () => {
     expect_refusal("", 1, ["export: line 20: the mapping has no {lacking}"])
   })
 }
 
 test "two prefixes in one contest stop the run" with scenarios {
-  with_write_ins(
-    withheld_write_ins + `, {"name": "Other", "prefix": "Other: "}`,
-    write_in_export,
-    () => {
-      expect_refusal("", 1, [`map: in contest "Governor", only one candidate can have a prefix`])
-    },
-  )
+  map = elm_mapping_with(withheld_write_ins + `, {"name": "Other", "prefix": "Other: "}`)
+  with_tool(map, write_in_export, () => {
+    expect_refusal("", 1, [`map: in contest "Governor", only one candidate can have a prefix`])
+  })
 }
 
 test "a unit waits for its candidate's own row, and for a blank write-in row" with scenarios {
@@ -714,8 +601,8 @@ test "a unit waits for its candidate's own row, and for a blank write-in row" wi
     write_in_export.replace("Hall,A,Governor,Write-in,,1\n", ""),
     write_in_export.replace("Write-in,,1", "Write-in,,2").replace("Mouse,,2", "Mouse,,"),
   )
-  with_write_ins(exported_write_ins, export, () => {
-    expect_summary("5 of 6 units complete, 90 votes exported, 22 withheld")
+  with_tool(elm_mapping_with(exported_write_ins), export, () => {
+    expect_summary("Elm: 5 of 6 units complete, 90 votes exported, 22 withheld")
     expect has_saved_line("out/results.csv", "Elm,GOV,P1:poll,partial,scatter,")
     expect has_saved_line("out/report.txt", "Write-in 2 so far")
   })
@@ -727,14 +614,15 @@ test "a write-in row confirms its source's zeros only if it has a vote" with sce
     .replace(",20\n", ",0\n")
     .replace(",18\n", ",0\n")
     .replace("School,A,Governor,Reyes,WFP,1", "School,A,Governor,Reyes,WFP,0")
-  with_write_ins(exported_write_ins, "{zeros}School,A,Governor,Write-in: Goofy,,{votes}\n", () => {
+  export = "{zeros}School,A,Governor,Write-in: Goofy,,{votes}\n"
+  with_tool(elm_mapping_with(exported_write_ins), export, () => {
     if votes == 0 {
       expect_summary(
-        "4 of 6 units complete, 74 votes exported, 0 withheld",
+        "Elm: 4 of 6 units complete, 74 votes exported, 0 withheld",
         zeros_warning("1 source"),
       )
     } else {
-      expect_summary("6 of 6 units complete, 75 votes exported, 0 withheld")
+      expect_summary("Elm: 6 of 6 units complete, 75 votes exported, 0 withheld")
     }
   })
 }
@@ -747,14 +635,13 @@ test "a precinct that's left off a group doesn't give its votes to its neighbor"
 }
 
 test "a cell that the mapping means to leave out is in no unit, and is reported" with scenarios {
-  mail_only = one_ballot_mapping
+  mail_only = elm_mapping
     .replace(`{"name": "School", "methods": ["poll"], "precincts": ["P2"]},`, "")
     .replace(`"Elm",`, `"Elm", "left_out": ["P2:poll"],`)
-  with_sent("", with_school, () => {
-    rows = saved_text("export").lines().filter(row => not row.starts_with("School"))
-    write_file("export", "{rows.join("\n")}\n")
-    write_file("map", mail_only)
-    expect_summary("4 of 4 units complete, 65 votes exported, 0 withheld")
+  export = elm_export(["9,3,8,0,15", "20,1,0,0,18", "11,1,9,0,9"])
+  rows = export.lines().filter(row => not row.starts_with("School"))
+  with_tool(mail_only, "{rows.join("\n")}\n", () => {
+    expect_summary("Elm: 4 of 4 units complete, 65 votes exported, 0 withheld")
     expect saved_text("out/report.txt").ends_with("no source covers\n  P2:poll\n")
   })
 }
@@ -768,7 +655,7 @@ test "last night's reason doesn't excuse tonight's mistake" with scenarios {
     write_file("why.csv", second_corrections)
     expect run_command("map export sent --since first --corrections why.csv").exit_code == 0
     write_file("export", second_export.replace("REP,190", "REP,19"))
-    expect_refusal(with_corrections, 1, ["why.csv: line 2: {already_used}"])
+    expect_refusal(comparison_options, 1, ["why.csv: line 2: {already_used}"])
   })
 }
 
@@ -776,12 +663,13 @@ const sent_changes = changes_header + "Elm,GOV,P1:poll,reyes,lowered,14,12,Hand 
 
 test "a used reason is refused, but another wording or place is accepted" with scenarios {
   sent = sent_results.replace("stone,7", "stone,9")
-  with_sent(sent, ["9,3,7,0,15", "19,1,0,0,18", "11,1,9,0,9"], () => {
+  export = elm_export(["9,3,7,0,15", "19,1,0,0,18", "11,1,9,0,9"])
+  with_tool(elm_mapping, export, sent, () => {
     write_file("sent/changes.csv", sent_changes)
     write_corrections("GOV,P1,poll,Hand recount\n")
-    expect_refusal(with_corrections, 1, ["why.csv: line 2: {already_used}"])
+    expect_refusal(comparison_options, 1, ["why.csv: line 2: {already_used}"])
     write_corrections("GOV,P1,poll,Recount by the board\nGOV,P2,poll,Hand recount\n")
-    expect run_command("map export out {with_corrections}") == CommandResult {
+    expect run_command("map export out {comparison_options}") == CommandResult {
       stdout: "Elm: 6 of 6 units complete, 102 votes exported, 0 withheld\n"
         + "Since the earlier run: 0 new, 0 raised, 2 lowered, 0 withdrawn\n",
     }
@@ -789,15 +677,15 @@ test "a used reason is refused, but another wording or place is accepted" with s
 }
 
 test "a damaged changes.csv outranks a setback, but is only read with corrections" with scenarios {
-  with_sent(sent_results, school_reset, () => {
+  with_tool(elm_mapping, export_with_school_reset(), sent_results, () => {
     write_corrections("")
     write_file("sent/changes.csv", sent_changes.replace("Elm", "Oak"))
-    expect_refusal(with_corrections, 1, [
+    expect_refusal(comparison_options, 1, [
       `sent/changes.csv: line 2: the county is "Oak", not "Elm"`,
     ])
     expect run_command("map export out --since sent").exit_code == 4
     write_file("sent/changes.csv", [u8(0xff), '\n'])
-    expect run_command("map export out {with_corrections}").exit_code == 2
+    expect run_command("map export out {comparison_options}").exit_code == 2
     expect run_command("map export out --since sent").exit_code == 4
   })
 }
@@ -836,16 +724,11 @@ fn export_with_lee() -> Text {
 }
 
 test "a certified write-in's missing row is 0, but their blank one isn't" with scenarios {
-  with_write_ins("{withheld_write_ins}, {certified_lee}", export_with_lee(), () => {
-    expect_summary("5 of 6 units complete, 87 votes exported, 24 withheld")
+  with_tool(elm_mapping_with("{withheld_write_ins}, {certified_lee}"), export_with_lee(), () => {
+    expect_summary("Elm: 5 of 6 units complete, 87 votes exported, 24 withheld")
     expect has_saved_line("out/results.csv", "Elm,GOV,P2:poll,complete,lee,0")
     expect has_saved_line("out/results.csv", "Elm,GOV,P1:mail+P2:mail,partial,lee,")
   })
-}
-
-fn spelling_warning(line: Int, contest: Str, written: Str, listed: Str) -> Text {
-  "county-results: export: line {line}: in \"{contest}\", \"{written}\" differs from \"{listed}\" "
-    + "only in case or spaces, but its votes went to the prefix's candidate\n"
 }
 
 test "a certified write-in doesn't lose votes to another spelling in silence" with scenarios {
@@ -867,18 +750,15 @@ test "a spelling is warned of only once the files are saved" with scenarios {
     .replace("Lee,,4\n", "Lee,,4\nHall,A,Governor,Write-in: LEE,,7\n")
     .replace("Write-in,,0\n", "Write-in,,0\nSchool,A,Governor,Write-in: Lee,,0\n")
     .replace("Lee,,\n", "Lee,,0\n")
-  with_write_ins(
-    withheld_write_ins + `, {"name": "Write-in: Lee", "state_id": "lee"}`,
-    export,
-    () => {
-      expect_summary(
-        "6 of 6 units complete, 108 votes exported, 10 withheld",
-        spelling_warning(7, "Governor", "Write-in: LEE", "Write-in: Lee"),
-      )
-      expect run_command("map export out")
-        == refused(3, "out: it already exists, and each run needs a new folder")
-    },
-  )
+  map = elm_mapping_with(withheld_write_ins + `, {"name": "Write-in: Lee", "state_id": "lee"}`)
+  with_tool(map, export, () => {
+    expect_summary(
+      "Elm: 6 of 6 units complete, 108 votes exported, 10 withheld",
+      spelling_warning(7, "Governor", "Write-in: LEE", "Write-in: Lee"),
+    )
+    expect run_command("map export out")
+      == refused(3, "out: it already exists, and each run needs a new folder")
+  })
 }
 
 // Each list has one person's spellings. The first is the one that a mapping would list.
@@ -962,7 +842,8 @@ test "an earlier unit has every candidate, and one status" with scenarios {
     (sent_results.lines()[..4].join("\n") + "\n", "has no row for stone, but another unit has"),
     (sent_results.replace("complete,stone,7", "partial,stone,"), "has rows that differ in status"),
   )
-  with_sent(sent, ["9,3,8,0,15", "20,1,0,0,18", "11,1,2,0,9"], () => {
+  export = elm_export(["9,3,8,0,15", "20,1,0,0,18", "11,1,2,0,9"])
+  with_tool(elm_mapping, export, sent, () => {
     expect_refusal("--since sent", 1, [
       "sent/results.csv: line 4: GOV in P1:mail+P2:mail {problem}",
     ])

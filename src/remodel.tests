@@ -2,6 +2,7 @@
 import random
 import ./generated_county { County, Total, method_count, precinct_count }
 import ./report
+import ./report_lines { squeezed }
 import ./state_files
 
 // One unit of one contest, with the totals that lie in it.
@@ -234,8 +235,7 @@ fn model_report(county: County, totals: [Total], units: [ModelUnit]) -> Text {
 
 // Keeps each line's indent and words. The example's report shows how columns are lined up.
 fn without_padding(text: Str) -> List<Text> {
-  text.lines()
-    .map(line => " ".repeat(line.size - line.trim_start().size) + line.words().list().join(" "))
+  text.lines().map(line => " ".repeat(line.size - line.trim_start().size) + squeezed(line))
 }
 
 // With zero_if_missing, a total that has no row is reported just when the own row of the prefix's

@@ -1,4 +1,5 @@
 import ./corrections
+import ./report_lines { squeezed_lines }
 
 const sample_mapping: Str = embed "../example/mapping.json"
 const header = "counting_group,ballot_version,contest,candidate,party,votes,reported\n"
@@ -29,7 +30,7 @@ test "one reported zero doesn't make the missing counts beside it look like zero
     Firehouse,B,Governor,"Reyes, Ada",WFP,0,yes
     Firehouse,B,Library Levy,No,,0,yes
     `
-  lines = report_on("{rows}\n").lines().map(line => line.words().list().join(" "))
+  lines = squeezed_lines(report_on("{rows}\n"))
   expect lines[1..].filter(line => line.words().has("0")) == [
     "Governor Reyes, Ada 0 so far 0 0",
     "Library Levy No 0 so far 0 0",
@@ -49,7 +50,7 @@ test "a total goes by its own counts, and awaited sources go by the mapping's or
 
   // This puts Drop Box's unit before Firehouse's.
   mail_first = sample_mapping.replace(`["poll", "mail"]`, `["mail", "poll"]`)
-  lines = report_on("{rows}\n", mail_first).lines().map(line => line.words().list().join(" "))
+  lines = squeezed_lines(report_on("{rows}\n", mail_first))
   expect lines.filter(line => line.starts_with("Library Levy")) == [
     "Library Levy Yes 1,300 0 1,300",
     "Library Levy No 1,200 so far 0 1,200",
