@@ -4,6 +4,8 @@
 pub const sample_mapping: Str = embed "../../example/mapping.json"
 pub const sample_export: Str = embed "../../example/export.csv"
 pub const expected_results: Str = embed "../../example/expected/results.csv"
+pub const expected_completeness: Str = embed "../../example/expected/completeness.csv"
+pub const expected_report: Str = embed "../../example/expected/report.txt"
 
 // Birch has two ballot versions. Its mail group has a source for each, and the levy is on just one.
 pub const birch_mapping = `
@@ -43,8 +45,6 @@ pub const elm_mapping = `
       {"name": "School", "methods": ["poll"], "precincts": ["P2"]},
       {"name": "Mail", "methods": ["mail"], "precincts": ["P1", "P2"]}]}
   `
-
-pub const withheld_write_ins = `{"name": "Write-in", "prefix": "Write-in: "}`
 
 // Puts these candidates in place of Elm's plain write-in.
 pub fn elm_mapping_with(candidates: Str) -> Text {
