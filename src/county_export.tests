@@ -77,6 +77,16 @@ test "a total that would overflow is refused" {
   expect problems_in(header + rows) == ["line 3: there are too many votes to add up"]
 }
 
+test "a row with too many votes can still be repeated, but one with no number can't" {
+  most = "Mail,A,Governor,Write-in,,9223372036854775807,yes\n"
+  rows = ["x", "1", "0"].map(votes => "Mail,B,Governor,Write-in,,{votes},yes\n").join("")
+  expect problems_in(header + most + rows) == [
+    `line 3: "x" isn't a number of votes`,
+    "line 4: there are too many votes to add up",
+    "line 5: an earlier row has the same source, contest, candidate and party",
+  ]
+}
+
 test "a wrong header is refused" {
   expect problems_in(header.replace("reported", "Reported").replace(",votes", ""))
     == [`there's no column "votes"`, `unknown column "Reported"`]

@@ -87,6 +87,35 @@ test "a repeated row is refused, with a number or without" {
     == ["line 3: an earlier row has the same contest, unit and candidate"]
 }
 
+test "a repeat is found before a wrong status, but only of a row that was accepted" {
+  rows = """
+    Elm,GOV,P1:poll,complete,reyes,x
+    Elm,GOV,P1:poll,complete,reyes,1
+    Elm,GOV,P1:poll,Complete,reyes,1
+    """
+  expect problems_in("{header}{rows}\n") == [
+    `line 2: "x" isn't a number of votes`,
+    "line 4: an earlier row has the same contest, unit and candidate",
+  ]
+}
+
+test "damaged units are listed by contest, each with its first line and first lost candidate" {
+  rows = """
+    Elm,GOV,P1:poll,partial,stone,
+    Elm,JDG,P1:poll,complete,kim,1
+    Elm,JDG,P2:poll,complete,ash,1
+    Elm,GOV,P2:poll,complete,reyes,1
+    Elm,GOV,P1:poll,complete,lee,1
+    """
+  expect problems_in("{header}{rows}\n") == [
+    "line 2: GOV in P1:poll has rows that differ in status",
+    "line 2: GOV in P1:poll has no row for reyes, but another unit has",
+    "line 5: GOV in P2:poll has no row for stone, but another unit has",
+    "line 3: JDG in P1:poll has no row for ash, but another unit has",
+    "line 4: JDG in P2:poll has no row for kim, but another unit has",
+  ]
+}
+
 test "a total that would overflow is refused" {
   rows = "Elm,GOV,P1:poll,complete,reyes,9223372036854775807\nElm,GOV,P2:poll,complete,reyes,1\n"
   expect problems_in(header + rows) == ["line 3: there are too many votes to add up"]

@@ -21,3 +21,10 @@ test "a cell that the mapping means to leave out is in no unit, and is reported"
     expect saved_text("out/report.txt").ends_with("no source covers\n  P2:poll\n")
   })
 }
+
+test "a cell that a group covers can't be left out" with scenarios {
+  map = elm_mapping.replace(`"Elm",`, `"Elm", "left_out": ["P2:poll"],`)
+  with_tool(map, elm_export(["9,3,8,0,15", "20,1,0,0,18", "11,1,9,0,9"]), () => {
+    expect_refusal("", 1, [`map: left_out lists "P2:poll", which isn't an uncovered cell`])
+  })
+}

@@ -1,9 +1,13 @@
 // The warning about a write-in row that spells a listed name another way.
 import random
 import server/scenarios { CommandResult, run_command, write_file }
-import ./counties { elm_mapping_with, sample_export, sample_mapping }
-import ./helpers { expect_summary, has_saved_line, refused, spelling_warning, with_tool }
-import ./write_in_samples { export_with_lee, sample_mapping_with_lee, withheld_write_ins }
+import ./counties { elm_export, elm_mapping_with, sample_export, sample_mapping }
+import ./helpers {
+  expect_summary, has_saved_line, refused, spelling_warning, with_tool, zeros_warning,
+}
+import ./write_in_samples {
+  certified_lee, export_with_lee, sample_mapping_with_lee, withheld_write_ins,
+}
 
 // Each list has one person's spellings. The first is the one that a mapping would list.
 const ways_to_spell: List<List<Text>> = [
@@ -57,6 +61,20 @@ test "a spelling is warned of only once the files are saved" with scenarios {
     )
     expect run_command("map export out")
       == refused(3, "out: it already exists, and each run needs a new folder")
+  })
+}
+
+test "the warning about zeros comes before the one about a spelling" with scenarios {
+  export = elm_export(["9,3,8,1,15", "0,0,0,0,0", "11,1,9,0,9"])
+    + "Hall,A,Governor,Write-in: lee,,7\nMail,A,Governor,Write-in: Lee,,4\n"
+  with_tool(elm_mapping_with("{withheld_write_ins}, {certified_lee}"), export, () => {
+    expect_summary(
+      "Elm: 4 of 6 units complete, 69 votes exported, 8 withheld",
+      zeros_warning("1 source")
+        + spelling_warning(17, "Governor", "Write-in: lee", "Write-in: Lee"),
+    )
+    expect has_saved_line("out/results.csv", "Elm,GOV,P1:poll,complete,lee,0")
+    expect has_saved_line("out/results.csv", "Elm,GOV,P2:poll,unreported,lee,")
   })
 }
 

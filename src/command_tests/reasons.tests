@@ -148,3 +148,31 @@ test "a damaged changes.csv outranks a setback, but is only read with correction
     expect run_command("map export out --since sent").exit_code == 4
   })
 }
+
+test "a cut changes.csv stops only a run with corrections, even if there are none" with scenarios {
+  shuffled = """
+    county,contest,unit,status,candidate,votes
+    Elm,JDG,P2:poll,unreported,kim,
+    Elm,GOV,P1:poll,complete,stone,8
+    Elm,GOV,P2:poll,unreported,reyes,
+    Elm,JDG,P1:poll,complete,kim,15
+    Elm,GOV,P1:mail+P2:mail,complete,reyes,12
+    Elm,GOV,P1:poll,complete,reyes,12
+    Elm,JDG,P1:mail+P2:mail,complete,kim,8
+    Elm,GOV,P2:poll,unreported,stone,
+    Elm,GOV,P1:mail+P2:mail,complete,stone,7
+
+    """
+  with_tool(elm_mapping, elm_export(["9,3,8,0,15", "20,1,0,0,18", "11,1,9,0,9"]), shuffled, () => {
+    write_file("sent/changes.csv", sent_changes.trim_suffix("ount\n"))
+    expect run_command("map export plain --since sent") == CommandResult {
+      stdout: "Elm: 6 of 6 units complete, 104 votes exported, 0 withheld\n"
+        + "Since the earlier run: 3 new, 2 raised, 0 lowered, 0 withdrawn\n",
+    }
+
+    write_corrections("")
+    expect_refusal(comparison_options, 1, [
+      "sent/changes.csv: line 2: there's no line ending, so the file may have been cut short",
+    ])
+  })
+}
