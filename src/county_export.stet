@@ -58,7 +58,7 @@ fn read_rows(text: Str, county: Mapping) -> Export {
     invariant after_rows(start, seen.size) is some(reader) and identical(reader, rows)
     invariant are_first_rows(seen, start)
     invariant is_sound(sheet, county)
-    invariant if lines_with.is_empty() { sheet.rows == seen and knows_its_rows(sheet, county) }
+    invariant if lines_with.is_empty() { sheet.rows == seen }
 
     spec seen = seen + [row_of(rows)]
     sheet.enter(rows, county) catch e { lines_with.get_or_insert(e.message, []).push(rows.line) }
@@ -120,10 +120,13 @@ type Sheet {
   contest_ids: Map<Text, Size>,
   source_ids: Map<Text, Map<Text, Size>>,  // by group, and then by version
   spellings: Spellings,
+  // The places that have had a row in their candidate's own name. A count can't tell that, since a
+  // blank row leaves it missing. This finds a repeated row, and later the places that have no row,
+  // where the mapping may vouch for a 0.
   filled: Set<Place> = Set(),
   write_ins: Set<(Place, Text)> = Set(),  // each name, with the place of its candidate's own row
   total_votes: Int = 0,
-  rows: ProofOnly<List<Row>> = proof_only([]),  // those that were accepted
+  rows: ProofOnly<List<Row>> = proof_only([]),  // those that were entered
 }
 
 fn Sheet.new(county: Mapping) -> Sheet {
@@ -191,38 +194,27 @@ fn blank_counts(county: Mapping) -> List<List<SourceCounts>> {
   by_contest
 }
 
+// A row that overflows the total is entered before it's refused, so `filled` always matches `rows`.
 fn Sheet.enter(edit self, row: csv.Reader, county: Mapping) {
   proved require is_sound(self, county)
   claim is_sound(self, county)
   claim if succeeds { @rows == old @rows + [row_of(row)] }
-  claim if succeeds and knows_its_rows(old self, county) { knows_its_rows(self, county) }
 
   place = @locate(row, county)
   count = parse_count(cell(row, "votes"), row.get("reported") else "yes")
+  name = cell(row, "candidate")
   candidate = county.contests[place.contest].candidates[place.candidate]
-  is_write_in = candidate.prefix() is not none and cell(row, "candidate") != candidate.name
-  is_new = if is_write_in {
-    @write_ins.add((place, cell(row, "candidate")))
-  } else {
-    @filled.add(place)
-  }
-
-  if not is_new {
-    fail InvalidRow { message: "an earlier row has the same source, contest, candidate and party" }
-  }
-
-  // Every later sum is a part of this one, so none of them can overflow.
-  @total_votes = @total_votes.checked_add(count.votes())
-    else fail InvalidRow { message: "there are too many votes to add up" }
 
   spec before = @by_contest
   proof row_has_one_place(row_of(row), before, county, place)
   prove is_written_as(count, row_of(row).votes, row_of(row).reported)
-  if is_write_in {
-    @spellings.note_write_in(place.contest, cell(row, "candidate"), row.line)
+  if candidate.prefix() is not none and name != candidate.name {
+    if not @write_ins.add((place, name)) { fail repeated_row() }
+    @spellings.note_write_in(place.contest, name, row.line)
     add_write_in(edit @by_contest, place, count)
     proof write_in_lands(before, @by_contest, @rows, row_of(row), place, count, county)
   } else {
+    if not @filled.add(place) { fail repeated_row() }
     prove count_at(before, place) is some(:missing)
     put_count(edit @by_contest, place, count)
     proof row_lands(before, @by_contest, @rows, row_of(row), place, count, county)
@@ -231,6 +223,14 @@ fn Sheet.enter(edit self, row: csv.Reader, county: Mapping) {
   proof layout_is_kept(before, @by_contest, county)
   proof totals_are_kept(before, @by_contest, @rows, row_of(row), place, count, county)
   @rows = proof_only(@rows + [row_of(row)])
+
+  // Every later sum is a part of this one, so none of them can overflow.
+  @total_votes = @total_votes.checked_add(count.votes())
+    else fail InvalidRow { message: "there are too many votes to add up" }
+}
+
+fn repeated_row() -> InvalidRow {
+  InvalidRow { message: "an earlier row has the same source, contest, candidate and party" }
 }
 
 fn put_count(edit by_contest: List<List<SourceCounts>>, place: Place, count: Count) {

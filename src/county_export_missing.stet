@@ -130,6 +130,8 @@ spec fn keeps_votes(before: [List<SourceCounts>], after: [List<SourceCounts>]) -
   }
 }
 
+// Whether `filled` has just the places that have a row. This clause of `is_sound` has a name
+// because it still holds once zeros have been blanked, when the whole no longer does.
 spec fn knows_its_rows(sheet: Sheet, county: Mapping) -> Bool {
   every place: Place {
     sheet.filled.has(place)

@@ -119,10 +119,7 @@ spec fn is_sound(sheet: Sheet, county: Mapping) -> Bool {
     and is_laid_out(sheet.by_contest, county)
     and holds_just(sheet.by_contest, sheet.rows, county)
     and has_totals_of(sheet.by_contest, sheet.rows, county)
-    and every place: Place {
-      sheet.filled.has(place)
-        or rows_with(sheet.rows, label_at(sheet.by_contest, county, place)).is_empty()
-    }
+    and knows_its_rows(sheet, county)
     and every place: Place {
       every row in write_ins_with(sheet.rows, label_at(sheet.by_contest, county, place)) {
         sheet.write_ins.has((place, row.candidate))

@@ -115,11 +115,7 @@ proof fn blanking_follows_the_rows(sheet: Sheet, after: [List<SourceCounts>], co
 
 proof fn blanking_loses_no_vote(before: [List<SourceCounts>], after: [List<SourceCounts>]) {
   require are_all_blanked(before, after)
-  claim every contest, sources in after {
-    every candidate: Size {
-      tally.county_votes(sources, candidate) == tally.county_votes(before[contest], candidate)
-    }
-  }
+  claim keeps_votes(before, after)
 }
 
 proof fn votes_come_from_rows(sheet: Sheet, county: Mapping, id: Size) {
