@@ -1,6 +1,11 @@
 // Reads the county's export into a count for every party line that the mapping expects, and for
 // every write-in row.
-part county_export_missing, county_export_proof, county_export_terms, county_export_zeros
+//
+// There are three steps. This file enters the rows, blank_zeros blanks the zeros that nothing
+// confirms, and add_zeros adds those that the mapping vouches for. The other parts never run:
+// terms defines what `parse` claims, step_terms what the steps claim, and proof has the lemmas.
+part county_export_blank_zeros, county_export_add_zeros
+part county_export_terms, county_export_step_terms, county_export_proof
 
 import csv
 import ./contests { Candidate, Contest, goes_to, titles_of }

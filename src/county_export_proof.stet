@@ -1,131 +1,7 @@
-// What's true of a Sheet while it's being filled, and why each row keeps it true.
+// The lemmas that show why each step keeps the claims true.
 part of county_export
 
-spec fn indexes_contests(ids: Map<Text, Size>, county: Mapping) -> Bool {
-  every title, id in ids {
-    county.contests.get(id) is some(contest) and has_title(contest, title)
-  }
-}
-
-spec fn indexes_sources(ids: Map<Text, Map<Text, Size>>, county: Mapping) -> Bool {
-  every group, versions in ids {
-    every version, id in versions {
-      county.sources.get(id) is some(source) and source.group == group and source.version == version
-    }
-  }
-}
-
-spec fn is_indexed(sheet: Sheet, county: Mapping) -> Bool {
-  indexes_contests(sheet.contest_ids, county) and indexes_sources(sheet.source_ids, county)
-}
-
-spec fn is_blank(source: SourceCounts) -> Bool {
-  every lines in source.counts {
-    every count in lines { count is :missing }
-  }
-}
-
-spec fn are_blank(by_contest: [List<SourceCounts>]) -> Bool {
-  every sources in by_contest {
-    every source in sources { is_blank(source) }
-  }
-}
-
-spec fn have_no_write_ins(by_contest: [List<SourceCounts>], county: Mapping) -> Bool {
-  every contest, sources in by_contest {
-    every source in sources {
-      every at, lines in source.counts {
-        county.contests.get(contest)?.candidates.get(at) is some(candidate)
-          and lines.size == candidate.parties().size
-      }
-    }
-  }
-}
-
-spec fn have_same_shape(a: SourceCounts, b: SourceCounts) -> Bool {
-  a.id == b.id
-    and a.cells == b.cells
-    and a.counts.size == b.counts.size
-    and every at, lines in b.counts { lines.size == a.counts[at].size }
-}
-
-// Whether every source is where it was, and has at least the lines that it had.
-spec fn keeps_layout(before: [List<SourceCounts>], after: [List<SourceCounts>]) -> Bool {
-  before.size == after.size and every contest, sources in after {
-    sources.size == before[contest].size and every at, source in sources {
-      earlier = before[contest][at]
-      source.id == earlier.id
-        and source.cells == earlier.cells
-        and source.counts.size == earlier.counts.size
-        and every candidate, lines in source.counts { lines.size >= earlier.counts[candidate].size }
-    }
-  }
-}
-
-// Whether the only change is that a missing count has arrived.
-spec fn gains_count(
-  before: [List<SourceCounts>],
-  after: [List<SourceCounts>],
-  place: Place,
-  count: Count,
-) -> Bool {
-  keeps_layout(before, after) and gains_votes(before, after, place, count) and every other: Place {
-    earlier = lines_at(before, other)
-    lines_at(after, other).size == earlier.size and every line, now in lines_at(after, other) {
-      now == if are_together(other, place) and line == place.line { count } else { earlier[line] }
-    }
-  }
-}
-
-// Whether the only change is one more count, after those of the place's candidate.
-spec fn gains_write_in(
-  before: [List<SourceCounts>],
-  after: [List<SourceCounts>],
-  place: Place,
-  count: Count,
-) -> Bool {
-  keeps_layout(before, after) and gains_votes(before, after, place, count) and every other: Place {
-    earlier = lines_at(before, other)
-    lines_at(after, other) == if are_together(other, place) { earlier + [count] } else { earlier }
-  }
-}
-
-// Whether two places are the same candidate's, in the same source.
-spec fn are_together(a: Place, b: Place) -> Bool {
-  a.contest == b.contest and a.source == b.source and a.candidate == b.candidate
-}
-
-spec fn gains_votes(
-  before: [List<SourceCounts>],
-  after: [List<SourceCounts>],
-  place: Place,
-  count: Count,
-) -> Bool {
-  before.size == after.size and every contest, sources in after {
-    every candidate: Size {
-      tally.county_votes(sources, candidate)
-        == tally.county_votes(before[contest], candidate)
-          + if contest == place.contest and candidate == place.candidate {
-            count.votes()
-          } else {
-            0
-          }
-    }
-  }
-}
-
-spec fn is_sound(sheet: Sheet, county: Mapping) -> Bool {
-  is_indexed(sheet, county)
-    and is_laid_out(sheet.by_contest, county)
-    and holds_just(sheet.by_contest, sheet.rows, county)
-    and has_totals_of(sheet.by_contest, sheet.rows, county)
-    and knows_its_rows(sheet, county)
-    and every place: Place {
-      every row in write_ins_with(sheet.rows, label_at(sheet.by_contest, county, place)) {
-        sheet.write_ins.has((place, row.candidate))
-      }
-    }
-}
+// Entering a row.
 
 proof fn row_has_one_place(
   row: Row,
@@ -231,4 +107,157 @@ proof fn write_in_lands(
 
   row_has_one_place(row, before, county, place)
   layout_is_kept(before, after, county)
+}
+
+// Blanking the unconfirmed zeros.
+
+proof fn blanking_follows_the_rows(sheet: Sheet, after: [List<SourceCounts>], county: Mapping) {
+  spec before = sheet.by_contest
+  spec rows = sheet.rows
+
+  require is_sound(sheet, county) and are_all_blanked(before, after)
+
+  claim is_laid_out(after, county)
+  claim holds_just_sources_with_votes(after, rows, county)
+  claim has_totals_of(after, rows, county)
+
+  layout_is_kept(before, after, county)
+  blanking_loses_no_vote(before, after)
+  prove every id, source in county.sources {
+    has_a_vote(before, id) == shows_a_vote(rows, source)
+  } by {
+    votes_come_from_rows(sheet, county, id)
+  }
+}
+
+proof fn blanking_loses_no_vote(before: [List<SourceCounts>], after: [List<SourceCounts>]) {
+  require are_all_blanked(before, after)
+  claim keeps_votes(before, after)
+}
+
+proof fn votes_come_from_rows(sheet: Sheet, county: Mapping, id: Size) {
+  spec by_contest = sheet.by_contest
+  spec rows = sheet.rows
+
+  require is_sound(sheet, county) and id < county.sources.size
+
+  claim has_a_vote(by_contest, id) == shows_a_vote(rows, county.sources[id])
+
+  prove every place: Place {
+    if count_at(by_contest, place) is some(count) and count.votes() > 0 {
+      county.sources.get(by_contest[place.contest][place.source].id) is some(source)
+        and shows_a_vote(rows, source)
+    }
+  } by {
+    count_has_a_row(by_contest, rows, county, place)
+  }
+
+  prove every row in rows {
+    every place: Place {
+      if has_label(row, label_at(by_contest, county, place)) {
+        any count in lines_at(by_contest, place) { count.votes() == value_of_digits(row.votes, 10) }
+      }
+    }
+  } by {
+    row_has_a_count(by_contest, rows, county, place, row)
+  }
+
+  prove every contest, sources in by_contest {
+    every source, counts in sources {
+      every candidate, lines in counts.counts {
+        every line, count in lines {
+          count_at(by_contest, Place { contest, source, candidate, line }) == count
+        }
+      }
+    }
+  }
+}
+
+proof fn count_has_a_row(
+  by_contest: [List<SourceCounts>],
+  rows: [Row],
+  county: Mapping,
+  place: Place,
+) {
+  require is_laid_out(by_contest, county) and holds_just(by_contest, rows, county)
+  require count_at(by_contest, place) is some(count) and count.votes() > 0
+  claim county.sources.get(by_contest[place.contest][place.source].id) is some(source)
+    and shows_a_vote(rows, source)
+
+  // A count with no label is a write-in's, whose row has the label of the candidate's own.
+  if label_at(by_contest, county, place) is none {
+    own = Place { ..place, line: 0 }
+    label = label_at(by_contest, county, own) else return
+    prove ends_with_write_ins(lines_at(by_contest, own), rows, label)
+  }
+}
+
+proof fn row_has_a_count(
+  by_contest: [List<SourceCounts>],
+  rows: [Row],
+  county: Mapping,
+  place: Place,
+  row: Row,
+) {
+  spec label = label_at(by_contest, county, place)
+
+  require holds_just(by_contest, rows, county) and rows.has(row) and has_label(row, label)
+
+  claim any count in lines_at(by_contest, place) { count.votes() == value_of_digits(row.votes, 10) }
+
+  if is_write_in(row, label) { prove write_ins_with(rows, label).has(row) }
+}
+
+// Adding the vouched zeros.
+
+proof fn vouched_zeros_have_rows(
+  before: [List<SourceCounts>],
+  after: [List<SourceCounts>],
+  rows: [Row],
+  county: Mapping,
+) {
+  require is_laid_out(before, county) and gains_vouched_zeros(before, after, rows, county)
+  require holds_just(before, rows, county) or holds_just_sources_with_votes(before, rows, county)
+  claim invents_no_count(after, rows, county)
+
+  layout_is_kept(before, after, county)
+  prove every place: Place {
+    if label_at(before, county, place) is some(label)
+        and label.candidate.lines.value.prefix is not none
+        and count_at(before, place) is some(:reported(_)) {
+      any row in rows { is_reported_own_row(row, label.source, label.contest) }
+    }
+  }
+}
+
+// Every source has a first count, which would be missing if the source showed no vote.
+proof fn reported_sources_show_votes(before: [List<SourceCounts>], sheet: Sheet, county: Mapping) {
+  spec after = sheet.by_contest
+  spec rows = sheet.rows
+
+  require is_laid_out(before, county) and gains_vouched_zeros(before, after, rows, county)
+
+  claim if holds_just_sources_with_votes(before, rows, county) {
+    every sources in after { report_only_with_votes(sources, rows, county) }
+  }
+
+  if not holds_just_sources_with_votes(before, rows, county) { return }
+
+  prove every place: Place {
+    if label_at(before, county, place) is some(label)
+        and count_at(after, place) is some(:reported(_)) {
+      shows_a_vote(rows, label.source)
+    }
+  }
+
+  prove every contest, sources in after { report_only_with_votes(sources, rows, county) } by {
+    prove every at, source in sources {
+      if tally.have_all_reported([source]) {
+        county.sources.get(source.id) is some(listed) and shows_a_vote(rows, listed)
+      }
+    } by {
+      first = Place { contest, source: at, candidate: 0, line: 0 }
+      prove count_at(after, first) == source.counts[0][0]
+    }
+  }
 }

@@ -1,4 +1,4 @@
-// The terms that the export's claims use.
+// The terms that the claims of `parse` use, which other modules rely on.
 part of county_export
 
 pub spec fn is_export_of(export: Export, text: Str, county: Mapping) -> Bool {
@@ -266,6 +266,82 @@ spec fn has_totals_of(by_contest: [List<SourceCounts>], rows: [Row], county: Map
   by_contest.size == county.contests.size and every id, contest in county.contests {
     every at, candidate in contest.candidates {
       tally.county_votes(by_contest[id], at) == total_of(rows, contest, candidate)
+    }
+  }
+}
+
+// Whether the only change is a reported 0 at each place that the mapping vouches for.
+spec fn gains_vouched_zeros(
+  before: [List<SourceCounts>],
+  after: [List<SourceCounts>],
+  rows: [Row],
+  county: Mapping,
+) -> Bool {
+  keeps_layout(before, after) and every place: Place {
+    is_zeroed_if(is_vouched_for(place, before, rows, county), place, before, after)
+  }
+}
+
+spec fn is_zeroed_if(
+  is_zeroed: Bool,
+  place: Place,
+  before: [List<SourceCounts>],
+  after: [List<SourceCounts>],
+) -> Bool {
+  if is_zeroed {
+    count_at(after, place) is some(:reported(0))
+  } else {
+    count_at(after, place) == count_at(before, place)
+  }
+}
+
+spec fn is_vouched_for(
+  place: Place,
+  by_contest: [List<SourceCounts>],
+  rows: [Row],
+  county: Mapping,
+) -> Bool {
+  label = label_at(by_contest, county, place) else return false
+  label.candidate.lines.value.zero_if_missing
+    and rows_with(rows, label).is_empty()
+    and any at, owner in label.contest.candidates {
+      owner.lines.value.prefix is not none
+        and count_at(by_contest, Place { ..place, candidate: at, line: 0 }) is some(:reported(_))
+    }
+}
+
+// Whether a count that has no row is unreported, or else is a 0 under zero_if_missing, beside a
+// reported row of the prefix's candidate.
+spec fn invents_no_count(by_contest: [List<SourceCounts>], rows: [Row], county: Mapping) -> Bool {
+  every place: Place {
+    if label_at(by_contest, county, place) is some(label) and rows_with(rows, label).is_empty() {
+      count_at(by_contest, place) is some(:missing)
+        or (count_at(by_contest, place) is some(:reported(0))
+          and label.candidate.lines.value.zero_if_missing
+          and any row in rows { is_reported_own_row(row, label.source, label.contest) })
+    }
+  }
+}
+
+spec fn is_reported_own_row(row: Row, source: Source, contest: Contest) -> Bool {
+  is_from(row, source)
+    and has_title(contest, row.contest)
+    and any owner in contest.candidates {
+      owner.lines.value.prefix is not none and owner.name == row.candidate
+    }
+    and row.reported == "yes"
+    and not row.votes.is_empty()
+}
+
+// Whether every source is where it was, and has at least the lines that it had.
+spec fn keeps_layout(before: [List<SourceCounts>], after: [List<SourceCounts>]) -> Bool {
+  before.size == after.size and every contest, sources in after {
+    sources.size == before[contest].size and every at, source in sources {
+      earlier = before[contest][at]
+      source.id == earlier.id
+        and source.cells == earlier.cells
+        and source.counts.size == earlier.counts.size
+        and every candidate, lines in source.counts { lines.size >= earlier.counts[candidate].size }
     }
   }
 }
