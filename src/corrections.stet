@@ -1,4 +1,5 @@
 // Reads the reasons that the county gives for its setbacks, and finds each setback's.
+import csv
 import ./changes { Change, loses_ground }
 import ./csv_input { InvalidRow, cell }
 import ./figures { FigureId }
@@ -23,13 +24,15 @@ pub fn parse(text: Str) -> List<Correction> {
         method: cell(row, "method"),
       }
 
-      reason = Reason.of(cell(row, "reason"))
-        else fail InvalidRow { message: "the reason is blank" }
-      corrections.push(Correction { line: row.line, scope, reason })
+      corrections.push(Correction { line: row.line, scope, reason: parse_reason(row) })
     },
   )
 
   corrections
+}
+
+pub fn parse_reason(row: csv.Reader) -> Reason {
+  Reason.of(cell(row, "reason")) else fail InvalidRow { message: "the reason is blank" }
 }
 
 pub data Explanation {

@@ -9,7 +9,7 @@ part county_export_terms, county_export_step_terms, county_export_proof
 
 import csv
 import ./contests { Candidate, Contest, goes_to, titles_of }
-import ./csv_input { InvalidFile, InvalidRow, cell }
+import ./csv_input { InvalidFile, InvalidRow, Mistakes, cell }
 import ./mapping { Mapping, Source }
 import ./spellings { Misspelling, Spellings }
 import ./tally { Count, SourceCounts, Votes }
@@ -39,16 +39,19 @@ pub fn parse(text: Str, county: Mapping) -> Export {
   // Nobody is sent a figure that the county never gave, unless the mapping vouches for it.
   claim if succeeds { invents_no_count(result.by_contest, result.rows, county) }
 
-  if not text.is_empty() and not text.ends_with("\n") {
+  if csv_input.lacks_last_line_ending(text) {
     fail InvalidFile {
       messages: ["the last line has no line ending, so its count may have been cut short"],
     }
   }
 
-  read_rows(text, county) catch csv.ParseError(e) { fail InvalidFile { messages: ["{e}"] } }
+  read_counts(text, county) catch csv.ParseError(e) { fail csv_input.not_csv(e) }
 }
 
-fn read_rows(text: Str, county: Mapping) -> Export {
+// This can't use `csv_input.read_rows`. The proof that each row is counted once has to follow the
+// reader from the header to the end, and that function keeps the reader to itself between rows. The
+// export's messages about its header and its last line ending also name no line, unlike those.
+fn read_counts(text: Str, county: Mapping) -> Export {
   claim if succeeds { is_export_of(result, text, county) }
   claim if succeeds { invents_no_count(result.by_contest, result.rows, county) }
 
@@ -58,18 +61,18 @@ fn read_rows(text: Str, county: Mapping) -> Export {
   check_columns(rows.names)
   can_confirm_zeros = rows.names.has("reported")
 
-  var sheet = Sheet(county), lines_with = Map<Text, List<Size>>()
+  var sheet = Sheet(county), mistakes = Mistakes()
   while rows.next() {
     invariant after_rows(start, seen.size) is some(reader) and identical(reader, rows)
     invariant are_first_rows(seen, start)
     invariant is_sound(sheet, county)
-    invariant if lines_with.is_empty() { sheet.rows == seen }
+    invariant if mistakes.is_empty() { sheet.rows == seen }
 
     spec seen = seen + [row_of(rows)]
-    sheet.enter(rows, county) catch e { lines_with.get_or_insert(e.message, []).push(rows.line) }
+    sheet.enter(rows, county) catch e { mistakes.add(e, rows.line) }
   }
 
-  if not lines_with.is_empty() { fail csv_input.refusal(lines_with) }
+  mistakes.refuse_if_any()
 
   prove are_rows_of(seen, text)
   blanked_source_count = if can_confirm_zeros { 0 } else { sheet.blank_unconfirmed_zeros(county) }
@@ -108,12 +111,7 @@ fn parse_count(votes: Str, reported: Str) -> Count {
     else => fail InvalidRow { message: "reported has to be yes or no, not \"{reported}\"" }
   }
 
-  if votes.is_empty() { return to_count(none, is_reported) }
-  if votes.parse_digits(10) is some(number) and Votes.of(number) is some(known) {
-    return to_count(known, is_reported)
-  }
-
-  fail InvalidRow { message: "\"{votes}\" isn't a number of votes" }
+  to_count(csv_input.parse_votes_or_blank(votes), is_reported)
 }
 
 // Where a count is in `Sheet.by_contest`.
@@ -130,7 +128,7 @@ type Sheet {
   // where the mapping may vouch for a 0.
   filled: Set<Place> = Set(),
   write_ins: Set<(Place, Text)> = Set(),  // each name, with the place of its candidate's own row
-  total_votes: Int = 0,
+  total_votes: Votes = 0,
   rows: ProofOnly<List<Row>> = proof_only([]),  // those that were entered
 }
 
@@ -228,10 +226,7 @@ fn Sheet.enter(edit self, row: csv.Reader, county: Mapping) {
   proof layout_is_kept(before, @by_contest, county)
   proof totals_are_kept(before, @by_contest, @rows, row_of(row), place, count, county)
   @rows = proof_only(@rows + [row_of(row)])
-
-  // Every later sum is a part of this one, so none of them can overflow.
-  @total_votes = @total_votes.checked_add(count.votes())
-    else fail InvalidRow { message: "there are too many votes to add up" }
+  @total_votes = csv_input.add_votes(@total_votes, count.votes())
 }
 
 fn repeated_row() -> InvalidRow {

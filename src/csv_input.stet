@@ -1,20 +1,39 @@
-// What the readers of CSV files share, so that they're equally strict.
+// What the readers of CSV files share, so that they're equally strict. They all use `read_rows` but
+// county_export, which says why it builds its own loop from the same pieces.
 import csv
+import ./tally { Votes }
 
 pub data InvalidFile { messages: List<Text> }
 pub data InvalidRow { message: Text }
 
-// For each message, the lines that have that mistake.
-pub type Mistakes = Map<Text, List<Size>>
+// One slip can spoil thousands of rows, so each message is kept once, with the lines that have it.
+pub type Mistakes { lines_with: Map<Text, List<Size>> }
 
-// One slip can spoil thousands of rows, so each message is given once.
-pub fn refusal(lines_with: Mistakes) -> InvalidFile {
-  InvalidFile { messages: lines_with.map((message, lines) => "{describe_lines(lines)}: {message}") }
+pub fn Mistakes.new() -> Mistakes { Mistakes { lines_with: Map() } }
+
+pub fn Mistakes.is_empty(self) -> Bool { @lines_with.is_empty() }
+
+pub fn Mistakes.add(edit self, mistake: InvalidRow, line: Size) {
+  @lines_with.get_or_insert(mistake.message, []).push(line)
+}
+
+pub fn Mistakes.refuse_if_any(self) {
+  if @is_empty() { return }
+  fail InvalidFile {
+    messages: @lines_with.map((message, lines) => "{describe_lines(lines)}: {message}"),
+  }
 }
 
 fn describe_lines(lines: [Size]) -> Text {
   if lines.size == 1 { "line {lines[0]}" } else { "line {lines[0]} and {lines.size - 1} more" }
 }
+
+// A copy that was cut short could turn 123 votes into 12.
+pub fn lacks_last_line_ending(text: Str) -> Bool {
+  not text.is_empty() and not text.ends_with("\n")
+}
+
+pub fn not_csv(error: csv.ParseError) -> InvalidFile { InvalidFile { messages: ["{error}"] } }
 
 pub fn column_mistakes(columns: [Text], required: [Text], optional: [Text] = []) -> List<Text> {
   absent = required.filter(name => not columns.has(name))
@@ -32,31 +51,46 @@ pub fn cell(row: csv.Reader, column: Str) -> Str {
   row.get(column) else panic("the columns were checked")
 }
 
+pub fn parse_votes(text: Str) -> Votes {
+  claim if succeeds { not text.is_empty() and result == value_of_digits(text, 10) }
+
+  text.parse_digits(10) else fail InvalidRow { message: "\"{text}\" isn't a number of votes" }
+}
+
+pub fn parse_votes_or_blank(text: Str) -> Votes? {
+  if text.is_empty() { none } else { parse_votes(text) }
+}
+
+// Keep a file's total with this. Every later sum is a part of it, so none of them can overflow.
+pub fn add_votes(total: Votes, votes: Votes) -> Votes {
+  total.checked_add(votes) else fail InvalidRow { message: "there are too many votes to add up" }
+}
+
 // Gives each row to `enter`, and refuses the file if it has any mistake. Each message names a line.
 pub fn read_rows(
   text: Str,
   header_mistakes: fn([Text]) -> List<Text>,
   enter: fn(csv.Reader) fails InvalidRow,
 ) {
-  if not text.is_empty() and not text.ends_with("\n") {
+  if lacks_last_line_ending(text) {
     line = text.count("\n") + 1
     fail InvalidFile {
       messages: ["line {line}: there's no line ending, so the file may have been cut short"],
     }
   }
 
-  var lines_with: Mistakes = Map()
+  var mistakes = Mistakes()
   {
     var rows = csv.named_reader(text, ',')
     messages = header_mistakes(rows.names).map(message => "line {rows.line}: {message}")
     if not messages.is_empty() { fail InvalidFile { messages } }
 
     while rows.next() {
-      enter(rows) catch e { lines_with.get_or_insert(e.message, []).push(rows.line) }
+      enter(rows) catch e { mistakes.add(e, rows.line) }
     }
   } catch csv.ParseError(e) {
-    fail InvalidFile { messages: ["{e}"] }
+    fail not_csv(e)
   }
 
-  if not lines_with.is_empty() { fail refusal(lines_with) }
+  mistakes.refuse_if_any()
 }

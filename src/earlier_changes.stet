@@ -2,10 +2,9 @@
 import csv
 import ./changes { Change }
 import ./comparison { changes_columns }
-import ./corrections { Reason, UsedReason }
+import ./corrections { UsedReason }
 import ./csv_input { InvalidRow, cell }
 import ./figures
-import ./tally { Votes }
 
 // Refuses a row that the program couldn't have written for this county, since it may be a setback
 // that has lost its reason.
@@ -17,9 +16,7 @@ pub fn parse(text: Str, county_name: Str) -> List<UsedReason> {
     row => {
       change = parse_change(row, county_name)
       if change.is_setback() {
-        reason = Reason.of(cell(row, "reason"))
-          else fail InvalidRow { message: "the reason is blank" }
-        used.push(UsedReason { id: change.id, reason })
+        used.push(UsedReason { id: change.id, reason: corrections.parse_reason(row) })
       } else if not cell(row, "reason").is_empty() {
         fail InvalidRow { message: "a figure that's {change.kind().name} can't have a reason" }
       }
@@ -31,8 +28,8 @@ pub fn parse(text: Str, county_name: Str) -> List<UsedReason> {
 
 fn parse_change(row: csv.Reader, county_name: Str) -> Change {
   id = figures.parse_id(row, county_name)
-  was = parse_figure(cell(row, "was"))
-  now = parse_figure(cell(row, "now"))
+  was = csv_input.parse_votes_or_blank(cell(row, "was"))
+  now = csv_input.parse_votes_or_blank(cell(row, "now"))
   if was == now { fail InvalidRow { message: "was and now are the same" } }
 
   change = Change { id, was, now }
@@ -44,9 +41,4 @@ fn parse_change(row: csv.Reader, county_name: Str) -> Change {
   }
 
   change
-}
-
-fn parse_figure(votes: Str) -> Votes? {
-  if votes.is_empty() { return none }
-  votes.parse_digits(10) else fail InvalidRow { message: "\"{votes}\" isn't a number of votes" }
 }

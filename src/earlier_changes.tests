@@ -1,5 +1,5 @@
 import ./comparison { Comparison }
-import ./corrections { Correction, Scope }
+import ./corrections { Correction, Reason, Scope }
 import ./figures { FigureId }
 
 const header = "county,contest,unit,candidate,change,was,now,reason\n"

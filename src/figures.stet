@@ -41,10 +41,8 @@ pub fn parse(text: Str, county_name: Str) -> Figures {
 
       status = parse_status(cell(row, "status"))
       by_contest.get_or_insert_by(id.contest, () => ContestRows {}).add(id, status, row.line)
-      if parse_votes(status, cell(row, "votes")) is some(votes) {
-        // An export with more is refused too. So no later sum can overflow.
-        total_votes = total_votes.checked_add(votes)
-          else fail InvalidRow { message: "there are too many votes to add up" }
+      if parse_figure(status, cell(row, "votes")) is some(votes) {
+        total_votes = csv_input.add_votes(total_votes, votes)
         figures[id] = votes
       } else {
         _ = blanks.add(id)
@@ -116,7 +114,7 @@ fn parse_status(name: Str) -> Status {
   Status.from_name(name) else fail InvalidRow { message: "unknown status \"{name}\"" }
 }
 
-fn parse_votes(status: Status, votes: Str) -> Votes? {
+fn parse_figure(status: Status, votes: Str) -> Votes? {
   // A blank is never read as a zero, nor a number as a blank.
   claim if succeeds {
     match result {
@@ -125,11 +123,7 @@ fn parse_votes(status: Status, votes: Str) -> Votes? {
     }
   }
 
-  if status is :complete {
-    return votes.parse_digits(10)
-      else fail InvalidRow { message: "\"{votes}\" isn't a number of votes" }
-  }
-
+  if status is :complete { return csv_input.parse_votes(votes) }
   if not votes.is_empty() {
     fail InvalidRow { message: "a row that's {status.name} can't have votes" }
   }
