@@ -1,20 +1,14 @@
 // What has changed since an earlier run, once it's known that the run may be saved.
-import csv
 import ./changes { Change }
 import ./corrections { Correction, Reason, UsedReason }
 import ./figures { FigureId, Figures }
-import ./tally { Votes }
-
-pub const changes_columns: List<Text> = [
-  "county", "contest", "unit", "candidate", "change", "was", "now", "reason",
-]
 
 // The writers take nothing but this, and no other module can make or change one.
 pub type Comparison {
   pub readonly earlier: Figures,
   pub readonly present: Figures,
   pub readonly changes: List<Change>,
-  reasons: List<Reason?>,  // by change
+  pub readonly reasons: List<Reason?>,  // by change
   pub readonly given: ProofOnly<List<Correction>>,
   pub readonly used_before: ProofOnly<List<UsedReason>>,
 }
@@ -87,42 +81,6 @@ pub fn Comparison.new(
   }
 }
 
-// A row for each change.
-pub fn Comparison.changes_csv(self, county_name: Str) -> Text {
-  // After the header, the rows are the changes, each once and in order.
-  claim before csv.Writer.write_row(_, row) {
-    not csv.Writer.write_row called or is_change_row(row, county_name, self, rows_written())
-  }
-
-  claim if succeeds { rows_written() == @changes.size }
-
-  var out = csv.Writer.for_programs(',', line_ending: :lf)
-  out.write_row(changes_columns)
-  for at, change in @changes {
-    invariant rows_written() == at
-
-    row: [Text; 8] = [
-      county_name,
-      change.id.contest,
-      change.id.unit,
-      change.id.candidate,
-      change.kind().name,
-      votes_cell(change.was),
-      votes_cell(change.now),
-      @reasons[at] else "",
-    ]
-    out.write_row(row)
-  }
-
-  out.take_text()
-}
-
-fn votes_cell(figure: Votes?) -> Text {
-  claim is_cell_of(result, figure)
-
-  if figure is some(votes) { "{votes}" } else { "" }
-}
-
 // The terms that the claims use.
 
 spec fn is_kept(id: FigureId, was: Int, present: Figures) -> Bool {
@@ -148,28 +106,4 @@ spec fn reuses_nothing(given: [Correction], used_before: [UsedReason]) -> Bool {
   every correction in given {
     not corrections.is_reused(correction.scope, correction.reason, used_before)
   }
-}
-
-// This doesn't count the header.
-spec fn rows_written() -> Int { csv.Writer.write_row.calls.size - 1 }
-
-spec fn is_change_row(row: [Text], county_name: Str, compared: Comparison, at: Int) -> Bool {
-  [county, contest, unit, candidate, kind, was, now, reason] = row else return false
-  change = compared.changes.get(at) else return false
-  county == county_name
-    and contest == change.id.contest
-    and unit == change.id.unit
-    and candidate == change.id.candidate
-    and kind == change.kind().name
-    and is_cell_of(was, compared.earlier.get(change.id))
-    and is_cell_of(now, compared.present.get(change.id))
-    and reason
-      == (compared.given.first_where(
-        correction => corrections.matches(correction.scope, change)
-      )?.reason else "")
-    and reason.is_empty() != changes.loses_ground(change)
-}
-
-spec fn is_cell_of(cell: [u8], figure: Votes?) -> Bool {
-  if figure is some(votes) { parsed_int(cell) == votes } else { cell.is_empty() }
 }

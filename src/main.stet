@@ -4,9 +4,9 @@ import file_trees
 import io
 import system
 import ./changes { Change }
+import ./changes_csv
 import ./comparison { Comparison }
 import ./corrections { Correction, UsedReason }
-import ./earlier_changes
 import ./figures
 import ./mapping
 import ./remodel
@@ -131,7 +131,7 @@ fn name_in(folder: cli.File, name: Str) -> Text { "{folder.text().trim_suffix("/
 fn read_used_reasons(folder: cli.File, county_name: Str) -> List<UsedReason> {
   claim if succeeds {
     io.exists returned false or any read_text returned text {
-      earlier_changes.parse(text, county_name) returns used and result == used
+      changes_csv.parse(text, county_name) returns used and result == used
     }
   }
 
@@ -139,7 +139,7 @@ fn read_used_reasons(folder: cli.File, county_name: Str) -> List<UsedReason> {
   is_there = io.exists(file) catch e { fail unreadable(e) }
   if not is_there { return [] }
   text = read_text(file)
-  earlier_changes.parse(text, county_name) catch e {
+  changes_csv.parse(text, county_name) catch e {
     fail invalid(name_in(folder, "changes.csv"), e.messages)
   }
 }
@@ -234,7 +234,7 @@ fn run(options: Options) {
         files.size == 4
           and files[0].1 == results_csv
           and files[3].0 == "changes.csv"
-          and files[3].1 == compared.changes_csv(county_name)
+          and files[3].1 == changes_csv.write(compared, county_name)
       }
     }
   }
@@ -258,7 +258,7 @@ fn run(options: Options) {
   ]
   var summary = report.summary(county, results)
   if compared is some(since) {
-    files.push(("changes.csv", since.changes_csv(county.county_name)))
+    files.push(("changes.csv", changes_csv.write(since, county.county_name)))
     summary.add("\n{report.changes_summary(since)}")
   }
 

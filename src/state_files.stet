@@ -4,6 +4,7 @@ import ./contests { Candidate, Contest }
 import ./mapping { Mapping }
 import ./remodel { ContestResult }
 import ./tally { Figure, Unit }
+import ./writer_terms { rows_written }
 
 pub const results_columns: List<Text> = [
   "county", "contest", "unit", "status", "candidate", "votes",
@@ -138,9 +139,6 @@ spec fn has_first_rows(county: Mapping, contest: Contest, unit: Unit, count: Int
     }
   }
 }
-
-// This doesn't count the header.
-spec fn rows_written() -> Int { csv.Writer.write_row.calls.size - 1 }
 
 spec fn state_unit_count(race: ContestResult) -> Int {
   if race.contest.state_id is none { 0 } else { race.units.size }

@@ -1,4 +1,3 @@
-import ./comparison { Comparison }
 import ./corrections { Correction, Reason, Scope }
 import ./figures { FigureId }
 
@@ -29,7 +28,7 @@ test "each setback has its reason, and no other change has one" {
 fn expect_read_back(reason: Reason) {
   anywhere = Correction { line: 2, scope: Scope { contest: "", precinct: "", method: "" }, reason }
   compared = Comparison(Map.of_pairs([(id_in("P1:poll"), 1)]), Map(), [anywhere], [])
-  expect parse(compared.changes_csv("Elm"), "Elm") == [UsedReason { id: id_in("P1:poll"), reason }]
+  expect parse(write(compared, "Elm"), "Elm") == [UsedReason { id: id_in("P1:poll"), reason }]
 }
 
 test "any reason that's saved is read back as it was given" (reason: Reason) {
