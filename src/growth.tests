@@ -1,9 +1,10 @@
 // A contest has to cost memory by its rows and units, however much its sources overlap.
 import sim
+import ./completeness_csv
 import ./mapping
 import ./remodel
 import ./report
-import ./state_files
+import ./results_csv
 
 fn json_list(count: Size, item: fn(Int) -> Text) -> Text {
   "[" + List.filled_by(count, at => item(at)).join(",") + "]"
@@ -54,8 +55,8 @@ fn bytes_to_remodel(mapping_text: Str) -> Int {
 
   sim.bytes_allocated(() => {
     results = remodel.into_units(export, county).results
-    _ = state_files.results_csv(county, results)
-    _ = state_files.completeness_csv(county, results)
+    _ = results_csv.write(county, results)
+    _ = completeness_csv.write(county, results)
     _ = report.full_text(county, results)
   })
 }

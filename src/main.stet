@@ -6,13 +6,13 @@ import system
 import ./changes { Change }
 import ./changes_csv
 import ./comparison { Comparison }
+import ./completeness_csv
 import ./corrections { Correction, UsedReason }
-import ./figures
 import ./mapping
 import ./remodel
 import ./report
+import ./results_csv
 import ./spellings { Misspelling }
-import ./state_files
 
 // Remodels a county's vote totals into the state's precincts, contests and voting methods.
 data Options {
@@ -153,17 +153,18 @@ fn compare(
   folder: cli.File,
   corrections_file: cli.File?,
   county_name: Str,
-  results_csv: Str,
+  results_text: Str,
 ) -> Comparison {
   // What's compared is the earlier file and this run's, with no corrections but those that were
   // read.
   claim if succeeds {
-    figures.parse(results_csv, county_name) returns present and identical(result.present, present)
+    results_csv.parse(results_text, county_name) returns present
+      and identical(result.present, present)
   }
 
   claim if succeeds {
     any read_text returned text {
-      figures.parse(text, county_name) returns earlier and identical(result.earlier, earlier)
+      results_csv.parse(text, county_name) returns earlier and identical(result.earlier, earlier)
     }
   }
 
@@ -177,11 +178,11 @@ fn compare(
   }
 
   earlier_text = read_text("{folder.path()}/results.csv")
-  earlier = figures.parse(earlier_text, county_name) catch e {
+  earlier = results_csv.parse(earlier_text, county_name) catch e {
     fail invalid(name_in(folder, "results.csv"), e.messages)
   }
 
-  present = figures.parse(results_csv, county_name) catch _ {
+  present = results_csv.parse(results_text, county_name) catch _ {
     panic("the program can read what it writes")
   }
 
@@ -217,9 +218,9 @@ fn run(options: Options) {
       any remodel.into_units returned remodeled {
         files.size >= 2
           and files[0].0 == "results.csv"
-          and files[0].1 == state_files.results_csv(county, remodeled.results)
+          and files[0].1 == results_csv.write(county, remodeled.results)
           and files[1].0 == "completeness.csv"
-          and files[1].1 == state_files.completeness_csv(county, remodeled.results)
+          and files[1].1 == completeness_csv.write(county, remodeled.results)
       }
     }
   }
@@ -230,9 +231,9 @@ fn run(options: Options) {
     if options.since is none {
       files.size == 3
     } else {
-      any compare(_, _, county_name, results_csv) returned compared {
+      any compare(_, _, county_name, results_text) returned compared {
         files.size == 4
-          and files[0].1 == results_csv
+          and files[0].1 == results_text
           and files[3].0 == "changes.csv"
           and files[3].1 == changes_csv.write(compared, county_name)
       }
@@ -247,13 +248,13 @@ fn run(options: Options) {
   }
 
   results = remodeled.results
-  results_csv = state_files.results_csv(county, results)
+  results_text = results_csv.write(county, results)
   compared = options.since.map(
-    folder => compare(folder, options.corrections, county.county_name, results_csv)
+    folder => compare(folder, options.corrections, county.county_name, results_text)
   )
   var files: List<(Str, Text)> = [
-    ("results.csv", results_csv),
-    ("completeness.csv", state_files.completeness_csv(county, results)),
+    ("results.csv", results_text),
+    ("completeness.csv", completeness_csv.write(county, results)),
     ("report.txt", report.full_text(county, results, compared)),
   ]
   var summary = report.summary(county, results)

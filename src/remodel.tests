@@ -1,9 +1,10 @@
 // Compares what's written with a slow model of SPEC.md, on small generated counties.
 import random
+import ./completeness_csv
 import ./generated_county { County, Total, method_count, precinct_count }
 import ./report
 import ./report_lines { squeezed }
-import ./state_files
+import ./results_csv
 
 // One unit of one contest, with the totals that lie in it.
 data ModelUnit { contest: Int, name: Text, totals: List<Total> }
@@ -270,8 +271,8 @@ fn expect_model(county: County, written: [Total], export: Str, blanked_source_co
     }
   }
 
-  expect state_files.results_csv(parsed, results) == model_results(county, units)
-  expect state_files.completeness_csv(parsed, results) == model_completeness(units)
+  expect results_csv.write(parsed, results) == model_results(county, units)
+  expect completeness_csv.write(parsed, results) == model_completeness(units)
   expect report.summary(parsed, results) == model_summary(county, totals, units)
   expect without_padding(report.full_text(parsed, results))
     == without_padding(model_report(county, totals, units))

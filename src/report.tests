@@ -1,5 +1,6 @@
 import ./corrections
 import ./report_lines { squeezed_lines }
+import ./results_csv
 
 const sample_mapping: Str = embed "../example/mapping.json"
 const header = "counting_group,ballot_version,contest,candidate,party,votes,reported\n"
@@ -86,7 +87,7 @@ test "a cell that one contest lacks is listed, even if a shorter ballot covers i
 }
 
 fn figures_in(rows: Str) -> figures.Figures {
-  figures.parse("county,contest,unit,status,candidate,votes\n{rows}\n", "Alder")
+  results_csv.parse("county,contest,unit,status,candidate,votes\n{rows}\n", "Alder")
 }
 
 test "a changed candidate's sums have all their figures, and a sum of no figures isn't 0" {

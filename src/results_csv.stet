@@ -1,17 +1,17 @@
-// The two CSV files for the state. Both leave out whatever has no state id.
+// Writes results.csv, which leaves out whatever has no state id, and reads the figures in one.
 import csv
 import ./contests { Candidate, Contest }
+import ./csv_input { InvalidFile, InvalidRow, cell }
+import ./figures { FigureId, Figures, parse_id }
 import ./mapping { Mapping }
 import ./remodel { ContestResult }
-import ./tally { Figure, Unit }
-import ./writer_terms { rows_written }
+import ./tally { Figure, Status, Unit, Votes }
+import ./writer_terms { describes_unit, rows_written, state_unit_count }
 
-pub const results_columns: List<Text> = [
-  "county", "contest", "unit", "status", "candidate", "votes",
-]
+const columns: List<Text> = ["county", "contest", "unit", "status", "candidate", "votes"]
 
 // A row for each candidate in each unit.
-pub fn results_csv(county: Mapping, results: [ContestResult]) -> Text {
+pub fn write(county: Mapping, results: [ContestResult]) -> Text {
   // After the header, each row has a candidate's exact votes in a complete unit, or else a blank.
   claim before csv.Writer.write_row(_, row) {
     not csv.Writer.write_row called or any race in results {
@@ -30,7 +30,7 @@ pub fn results_csv(county: Mapping, results: [ContestResult]) -> Text {
   }
 
   var out = csv.Writer.for_programs(',', line_ending: :lf)
-  out.write_row(results_columns)
+  out.write_row(columns)
   for races_done, race in results {
     invariant rows_written() == results[..races_done].sum(done => result_row_count(done))
     invariant every done in results[..races_done] {
@@ -74,53 +74,88 @@ fn votes_cell(figure: Figure) -> Text {
   }
 }
 
-// A row for each unit.
-pub fn completeness_csv(county: Mapping, results: [ContestResult]) -> Text {
-  // After the header, each row says truly whether its unit is complete, and how many sources are
-  // in.
-  claim before csv.Writer.write_row(_, row) {
-    not csv.Writer.write_row called or any race in results {
-      any unit in race.units { is_completeness_row(row, county, race.contest, unit) }
-    }
-  }
+// Refuses a file that the program couldn't have written for this county. The mapping may have
+// changed since then, so nothing else in the file has to agree with it.
+pub fn parse(text: Str, county_name: Str) -> Figures {
+  var figures: Figures = Map(), blanks = Set<FigureId>(), total_votes = 0
+  var by_contest = Map<Text, ContestRows>()
+  csv_input.read_rows(
+    text,
+    names => csv_input.header_mistakes(names, columns),
+    row => {
+      id = parse_id(row, county_name)
+      if figures.has(id) or blanks.has(id) {
+        fail InvalidRow { message: "an earlier row has the same contest, unit and candidate" }
+      }
 
-  // No row is left out or added.
-  claim every race in results {
-    every unit in race.units {
-      if race.contest.state_id is not none {
-        any csv.Writer.write_row(_, row) returned _ {
-          is_completeness_row(row, county, race.contest, unit)
-        }
+      status = parse_status(cell(row, "status"))
+      by_contest.get_or_insert_by(id.contest, () => ContestRows {}).add(id, status, row.line)
+      if parse_figure(status, cell(row, "votes")) is some(votes) {
+        total_votes = csv_input.add_votes(total_votes, votes)
+        figures[id] = votes
+      } else {
+        _ = blanks.add(id)
+      }
+    },
+  )
+
+  check_units(by_contest, id => figures.has(id) or blanks.has(id))
+  figures
+}
+
+type ContestRows { candidates: Set<Text> = Set(), units: Map<Text, UnitRows> = Map() }
+type UnitRows { first_line: Size, status: Status, has_one_status: Bool = true, count: Int = 0 }
+
+fn ContestRows.add(edit self, id: FigureId, status: Status, line: Size) {
+  _ = @candidates.add(id.candidate)
+  edit unit = @units.get_or_insert(id.unit, UnitRows { first_line: line, status })
+  unit.count += 1
+  if status != unit.status { unit.has_one_status = false }
+}
+
+// A figure that's lost from the file would come back as new, however far it had fallen.
+fn check_units(by_contest: Map<Text, ContestRows>, has_row: fn(FigureId) -> Bool) {
+  var messages = List<Text>()
+  for contest, rows in by_contest {
+    for unit, own in rows.units {
+      if not own.has_one_status {
+        messages.push("line {own.first_line}: {contest} in {unit} has rows that differ in status")
+      }
+
+      if own.count == rows.candidates.size { continue }
+      for candidate in rows.candidates {
+        if has_row(FigureId { contest, unit, candidate }) { continue }
+        messages.push(
+          "line {own.first_line}: {contest} in {unit} has no row for {candidate}, "
+            + "but another unit has"
+        )
+        break
       }
     }
   }
 
+  if not messages.is_empty() { fail InvalidFile { messages } }
+}
+
+fn parse_status(name: Str) -> Status {
+  Status.from_name(name) else fail InvalidRow { message: "unknown status \"{name}\"" }
+}
+
+fn parse_figure(status: Status, votes: Str) -> Votes? {
+  // A blank is never read as a zero, nor a number as a blank.
   claim if succeeds {
-    rows_written() == results.sum(race => state_unit_count(race))
-  }
-
-  var out = csv.Writer.for_programs(',', line_ending: :lf)
-  out.write_row(["county", "contest", "unit", "status", "sources", "reported", "waiting_for"])
-  for races_done, race in results {
-    invariant rows_written() == results[..races_done].sum(done => state_unit_count(done))
-
-    contest_id = race.contest.state_id else continue
-    for unit in race.units {
-      awaited = unit.awaited_sources()
-      row: [Text; 7] = [
-        county.county_name,
-        contest_id,
-        county.unit_name(unit.cells()),
-        unit.status().name,
-        "{unit.sources.size}",
-        "{unit.sources.size - awaited.size}",
-        county.source_names(awaited),
-      ]
-      out.write_row(row)
+    match result {
+      some(number) => not votes.is_empty() and number == value_of_digits(votes, 10)
+      none => votes.is_empty()
     }
   }
 
-  out.take_text()
+  if status is :complete { return csv_input.parse_votes(votes) }
+  if not votes.is_empty() {
+    fail InvalidRow { message: "a row that's {status.name} can't have votes" }
+  }
+
+  none
 }
 
 // The terms that the claims use.
@@ -140,28 +175,12 @@ spec fn has_first_rows(county: Mapping, contest: Contest, unit: Unit, count: Int
   }
 }
 
-spec fn state_unit_count(race: ContestResult) -> Int {
-  if race.contest.state_id is none { 0 } else { race.units.size }
-}
-
 spec fn state_id_count(candidates: [Candidate]) -> Int {
   candidates.count(candidate => candidate.state_id is not none)
 }
 
 spec fn result_row_count(race: ContestResult) -> Int {
   state_unit_count(race) * state_id_count(race.contest.candidates)
-}
-
-// It's optional so that a proof needn't show that the calls return.
-fn name_of(unit: Unit, county: Mapping) -> Text? { county.unit_name(unit.cells()) }
-
-spec fn describes_unit(row: [Text], county: Mapping, contest: Contest, unit: Unit) -> Bool {
-  row is [county_name, contest_id, unit_name, status, ..]
-    and county_name == county.county_name
-    and contest.state_id is some(id)
-    and contest_id == id
-    and name_of(unit, county) == unit_name
-    and (status == "complete") == tally.have_all_reported(unit.sources)
 }
 
 spec fn is_result_row(row: [Text], county: Mapping, contest: Contest, unit: Unit, at: Int) -> Bool {
@@ -174,11 +193,4 @@ spec fn is_result_row(row: [Text], county: Mapping, contest: Contest, unit: Unit
     } else {
       votes.is_empty()
     }
-}
-
-spec fn is_completeness_row(row: [Text], county: Mapping, contest: Contest, unit: Unit) -> Bool {
-  [_, _, _, _, sources, reported, _] = row else return false
-  describes_unit(row, county, contest, unit)
-    and parsed_int(sources) == unit.sources.size
-    and parsed_int(reported) == unit.sources.count(source => tally.have_all_reported([source]))
 }

@@ -1,11 +1,27 @@
 import random
 
+const sample_mapping: Str = embed "../example/mapping.json"
+const sample_export: Str = embed "../example/export.csv"
 const sample_results: Str = embed "../example/expected/results.csv"
 const header = "county,contest,unit,status,candidate,votes\n"
 
 fn problems_in(text: Str) -> List<Text> {
   _ = parse(text, "Elm") catch e { return e.messages }
   []
+}
+
+test "wherever an export is cut short, it's refused or gives no figure that the whole one doesn't" {
+  county = mapping.parse(sample_mapping)
+  var accepted = 0
+  for size in 0..=sample_export.size {
+    remodeled = remodel.into_units(sample_export.first_bytes(size), county) catch _ { continue }
+    accepted += 1
+    for row in write(county, remodeled.results).lines() {
+      expect row.ends_with(",") or sample_results.lines().has(row)
+    }
+  }
+
+  expect accepted == sample_export.lines().size
 }
 
 test "a figure is a row with a number, even 0, and they keep the file's order" {
