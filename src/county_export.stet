@@ -205,13 +205,13 @@ fn Sheet.enter(edit self, row: csv.Reader, county: Mapping) {
 
   place = @locate(row, county)
   count = parse_count(cell(row, "votes"), row.get("reported") else "yes")
-  name = cell(row, "candidate")
   candidate = county.contests[place.contest].candidates[place.candidate]
 
   spec before = @by_contest
   proof row_has_one_place(row_of(row), before, county, place)
   prove is_written_as(count, row_of(row).votes, row_of(row).reported)
-  if candidate.prefix() is not none and name != candidate.name {
+  if candidate.prefix() is not none and cell(row, "candidate") != candidate.name {
+    name = cell(row, "candidate")
     if not @write_ins.add((place, name)) { fail repeated_row() }
     @spellings.note_write_in(place.contest, name, row.line)
     add_write_in(edit @by_contest, place, count)
