@@ -2,7 +2,7 @@
 
 pub type Name = Text
   where not it.is_blank(), "can't be blank",
-    not it.char_list().any(c => c.is_unsafe_to_print()), "can't have a control character"
+    not it.chars.any(c => c.is_unsafe_to_print()), "can't have a control character"
 
 pub type NameList = List<Name> where not it.is_empty(), "can't be empty"
 

@@ -77,54 +77,58 @@ fn votes_cell(figure: Figure) -> Text {
 // Refuses a file that the program couldn't have written for this county. The mapping may have
 // changed since then, so nothing else in the file has to agree with it.
 pub fn parse(text: Str, county_name: Str) -> Figures {
-  var figures: Figures = Map(), blanks = Set<FigureId>(), total_votes = 0
-  var by_contest = Map<Text, ContestRows>()
+  rows = parse_rows(text, county_name)
+  check_units(rows)
+
+  var figures: Figures = Map()
+  figures.reserve(rows.size)
+  for (id, row) in take rows.into_list() {
+    if row.votes is some(votes) { figures.put(id, votes) }
+  }
+
+  figures
+}
+
+data ResultRow { line: Size, status: Status, votes: Votes? }
+
+// In the file's order.
+type ResultRows = Map<FigureId, ResultRow>
+
+fn parse_rows(text: Str, county_name: Str) -> ResultRows {
+  var rows: ResultRows = Map(), total_votes = 0
   csv_input.read_rows(
     text,
     names => csv_input.header_mistakes(names, columns),
     row => {
       id = parse_id(row, county_name)
-      if figures.has(id) or blanks.has(id) {
+      if rows.has(id) {
         fail InvalidRow { message: "an earlier row has the same contest, unit and candidate" }
       }
 
       status = parse_status(cell(row, "status"))
-      by_contest.get_or_insert_by(id.contest, () => ContestRows {}).add(id, status, row.line)
-      if parse_figure(status, cell(row, "votes")) is some(votes) {
-        total_votes = csv_input.add_votes(total_votes, votes)
-        figures[id] = votes
-      } else {
-        _ = blanks.add(id)
-      }
+      votes = parse_figure(status, cell(row, "votes"))
+      if votes is some(number) { total_votes = csv_input.add_votes(total_votes, number) }
+      rows.put(id, ResultRow { line: row.line, status, votes })
     },
   )
 
-  check_units(by_contest, id => figures.has(id) or blanks.has(id))
-  figures
-}
-
-type ContestRows { candidates: Set<Text> = Set(), units: Map<Text, UnitRows> = Map() }
-type UnitRows { first_line: Size, status: Status, has_one_status: Bool = true, count: Int = 0 }
-
-fn ContestRows.add(edit self, id: FigureId, status: Status, line: Size) {
-  _ = @candidates.add(id.candidate)
-  edit unit = @units.get_or_insert(id.unit, UnitRows { first_line: line, status })
-  unit.count += 1
-  if status != unit.status { unit.has_one_status = false }
+  rows
 }
 
 // A figure that's lost from the file would come back as new, however far it had fallen.
-fn check_units(by_contest: Map<Text, ContestRows>, has_row: fn(FigureId) -> Bool) {
+fn check_units(rows: ResultRows) {
   var messages = List<Text>()
-  for contest, rows in by_contest {
-    for unit, own in rows.units {
+  for contest, summary in summarize_contests(rows) {
+    for unit, own in summary.units {
       if not own.has_one_status {
         messages.push("line {own.first_line}: {contest} in {unit} has rows that differ in status")
       }
 
-      if own.count == rows.candidates.size { continue }
-      for candidate in rows.candidates {
-        if has_row(FigureId { contest, unit, candidate }) { continue }
+      // No row is repeated, so a unit with as many rows as the contest has candidates lacks none.
+      // That saves looking up every row of a whole file.
+      if own.row_count == summary.candidates.size { continue }
+      for candidate in summary.candidates {
+        if rows.has(FigureId { contest, unit, candidate }) { continue }
         messages.push(
           "line {own.first_line}: {contest} in {unit} has no row for {candidate}, "
             + "but another unit has"
@@ -135,6 +139,29 @@ fn check_units(by_contest: Map<Text, ContestRows>, has_row: fn(FigureId) -> Bool
   }
 
   if not messages.is_empty() { fail InvalidFile { messages } }
+}
+
+type ContestSummary { candidates: Set<Text> = Set(), units: Map<Text, UnitSummary> = Map() }
+
+type UnitSummary {
+  first_line: Size,
+  status: Status,
+  has_one_status: Bool = true,
+  row_count: Int = 0,
+}
+
+fn summarize_contests(rows: ResultRows) -> Map<Text, ContestSummary> {
+  var contests = Map<Text, ContestSummary>()
+  for id, row in rows {
+    edit contest = contests.get_or_insert_by(id.contest, () => ContestSummary {})
+    _ = contest.candidates.add(id.candidate)
+    edit unit =
+      contest.units.get_or_insert(id.unit, UnitSummary { first_line: row.line, status: row.status })
+    unit.row_count += 1
+    if row.status != unit.status { unit.has_one_status = false }
+  }
+
+  contests
 }
 
 fn parse_status(name: Str) -> Status {
