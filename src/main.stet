@@ -1,9 +1,12 @@
 // county-results MAPPING EXPORT OUT [--since FOLDER [--corrections FILE]]
+//
+// Only this module may use files, so the save and the comparison's reads are parts of it.
+part main_compare, main_save
+
 import cli
 import file_trees
 import io
 import system
-import ./changes { Change }
 import ./changes_csv
 import ./comparison { Comparison }
 import ./completeness_csv
@@ -12,7 +15,7 @@ import ./mapping
 import ./remodel
 import ./report
 import ./results_csv
-import ./spellings { Misspelling }
+import ./wording
 
 // Remodels a county's vote totals into the state's precincts, contests and voting methods.
 data Options {
@@ -50,6 +53,10 @@ const unexplained_setback: u8 = 4
 
 data Failure { exit_code: u8, messages: List<Text> } where exit_code != 0
 
+fn invalid(file_name: Str, messages: [Text]) -> Failure {
+  Failure { exit_code: invalid_input, messages: messages.map(message => "{file_name}: {message}") }
+}
+
 fn unreadable(error: io.Error) -> Failure {
   Failure { exit_code: read_failed, messages: ["{error.unquoted()}"] }
 }
@@ -58,150 +65,14 @@ fn read_text(file: Path) -> Text {
   io.read_text(file) catch e { fail unreadable(e) }
 }
 
-// The folder appears whole or not at all, so nobody sees one run's results with another's report.
-fn save_run(out: cli.File, files: [(Str, Text)]) {
-  options = system.TreeOptions { max_total_bytes: Size.largest(), mode: 0o666 }
-  file_trees.save_tree_with(out.path(), options, folder => {
-    for (name, text) in files { folder.add_file(name, fill: add => add(text)) }
-  }) catch e {
-    reason = if is_name_taken(out.path(), e.code) {
-      "it already exists, and each run needs a new folder"
-    } else {
-      "{e}"
-    }
-
-    fail Failure { exit_code: write_failed, messages: ["{out.text()}: {reason}"] }
-  }
-}
-
-// A save refuses a name such as `.`, or one in a folder that it can't open, without looking for it.
-// After other errors, what's there may be this run's own folder.
-fn is_name_taken(out: Path, error_code: Str) -> Bool {
-  match error_code {
-    "exists" => true
-    "invalid" | "denied" => io.exists(out) catch _ { false }  // The save's own error is then shown.
-    else => false
-  }
+fn print_message(message: Str) {
+  io.print_error("county-results: {system.unquoted_line(message)}")
 }
 
 // The summary is in the saved report too, so losing it doesn't fail the run.
 fn print_summary(summary: Str) {
   io.write_stdout("{summary}\n") catch e {
     io.print_error("county-results: the files were saved, but the summary was lost: {e.unquoted()}")
-  }
-}
-
-fn warn_of_blanked_zeros(source_count: Size) {
-  io.print_error(
-    "county-results: the zeros of {source_count.with_noun("source")} with no votes "
-      + "were treated as blank. A `reported` column can confirm real zeros"
-  )
-}
-
-fn warn_of_misspelling(export: cli.File, found: Misspelling) {
-  message = "{export.text()}: line {found.first_line}: in \"{found.contest}\", "
-    + "\"{found.written}\" differs from \"{found.listed}\" only in case or spaces, "
-    + "but its votes went to the prefix's candidate"
-  io.print_error("county-results: {system.unquoted_line(message)}")
-}
-
-fn invalid(file_name: Str, messages: [Text]) -> Failure {
-  Failure { exit_code: invalid_input, messages: messages.map(message => "{file_name}: {message}") }
-}
-
-fn describe_unexplained(setback: Change) -> Text {
-  was = setback.was else panic("a setback has an earlier figure")
-  what = if setback.now is some(now) {
-    "lowered from {was} to {now}"
-  } else {
-    "withdrawn from {was}"
-  }
-
-  "{setback.id.contest} in {setback.id.unit}, {setback.id.candidate}: {what}, with no reason"
-}
-
-fn read_corrections(file: cli.File) -> List<Correction> {
-  text = read_text(file.path())
-  corrections.parse(text) catch e { fail invalid(file.text(), e.messages) }
-}
-
-fn name_in(folder: cli.File, name: Str) -> Text { "{folder.text().trim_suffix("/")}/{name}" }
-
-// A run without --since saved no changes.csv. A broken link isn't taken for that.
-fn read_used_reasons(folder: cli.File, county_name: Str) -> List<UsedReason> {
-  claim if succeeds {
-    io.exists returned false or any read_text returned text {
-      changes_csv.parse(text, county_name) returns used and result == used
-    }
-  }
-
-  file: Path = "{folder.path()}/changes.csv"
-  is_there = io.exists(file) catch e { fail unreadable(e) }
-  if not is_there { return [] }
-  text = read_text(file)
-  changes_csv.parse(text, county_name) catch e {
-    fail invalid(name_in(folder, "changes.csv"), e.messages)
-  }
-}
-
-fn describe_mistakes(lines: [Correction], mistake: Str) -> List<Text> {
-  lines.map(correction => "line {correction.line}: {mistake}")
-}
-
-// This run's figures are read from its results.csv, just as the next run will read them.
-fn compare(
-  folder: cli.File,
-  corrections_file: cli.File?,
-  county_name: Str,
-  results_text: Str,
-) -> Comparison {
-  // What's compared is the earlier file and this run's, with no corrections but those that were
-  // read.
-  claim if succeeds {
-    results_csv.parse(results_text, county_name) returns present
-      and identical(result.present, present)
-  }
-
-  claim if succeeds {
-    any read_text returned text {
-      results_csv.parse(text, county_name) returns earlier and identical(result.earlier, earlier)
-    }
-  }
-
-  claim if succeeds {
-    if corrections_file is none {
-      result.given.is_empty()
-    } else {
-      any read_corrections returned given { result.given == given }
-        and any read_used_reasons returned used { result.used_before == used }
-    }
-  }
-
-  earlier_text = read_text("{folder.path()}/results.csv")
-  earlier = results_csv.parse(earlier_text, county_name) catch e {
-    fail invalid(name_in(folder, "results.csv"), e.messages)
-  }
-
-  present = results_csv.parse(results_text, county_name) catch _ {
-    panic("the program can read what it writes")
-  }
-
-  given = corrections_file.map(file => read_corrections(file)) else []
-  used_before = if corrections_file is none { [] } else { read_used_reasons(folder, county_name) }
-  Comparison(earlier, present, given, used_before) catch refusal {
-    fail match refusal {
-      :mistaken(reused, unused) => invalid(
-        corrections_file?.text() else panic("those lines came from a file"),
-        describe_mistakes(
-          reused,
-          "that reason was already used for a setback there, in the earlier run",
-        ) + describe_mistakes(unused, "it matches no lowered or withdrawn figure"),
-      )
-      :unexplained(setbacks) => Failure {
-        exit_code: unexplained_setback,
-        messages: setbacks.map(describe_unexplained),
-      }
-    }
   }
 }
 
@@ -264,8 +135,14 @@ fn run(options: Options) {
   }
 
   save_run(options.out, files)
-  if remodeled.blanked_source_count > 0 { warn_of_blanked_zeros(remodeled.blanked_source_count) }
-  for found in remodeled.misspellings { warn_of_misspelling(options.export, found) }
+  if remodeled.blanked_source_count > 0 {
+    print_message(wording.blanked_zeros(remodeled.blanked_source_count))
+  }
+
+  for found in remodeled.misspellings {
+    print_message(wording.misspelling(options.export.text(), found))
+  }
+
   print_summary(summary)
 }
 
@@ -275,10 +152,7 @@ fn main() -> u8 {
 
   options = cli.read<Options>("county-results") catch e { return cli.report(e) }
   run(options) catch failure {
-    for message in failure.messages {
-      io.print_error("county-results: {system.unquoted_line(message)}")
-    }
-
+    for message in failure.messages { print_message(message) }
     return failure.exit_code
   }
 
