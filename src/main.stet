@@ -11,6 +11,7 @@ import ./changes_csv
 import ./comparison { Comparison }
 import ./completeness_csv
 import ./corrections { Correction, UsedReason }
+import ./figures { Figures }
 import ./mapping
 import ./remodel
 import ./report
