@@ -265,8 +265,8 @@ fn expect_model(county: County, written: [Total], export: Str, blanked_source_co
 
   for contest, listed in county.contests {
     for at in 0..listed.candidates.size {
-      figures = results[contest].units.map(unit => unit.figures[at])
-      expect figures.sum(figure => figure.exported_votes() + figure.withheld_votes())
+      subtotals = results[contest].units.map(unit => unit.subtotals[at])
+      expect subtotals.sum(subtotal => subtotal.exported_votes() + subtotal.withheld_votes())
         == votes_of(totals.filter(total => total.contest == contest and total.candidate == at))
     }
   }

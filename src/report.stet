@@ -12,8 +12,8 @@ pub fn summary(county: Mapping, results: [ContestResult]) -> Text {
   var unit_count = 0, complete_count = 0, exported = 0, withheld = 0
   for race in results {
     for unit in race.units {
-      exported += unit.figures.sum(figure => figure.exported_votes())
-      withheld += unit.figures.sum(figure => figure.withheld_votes())
+      exported += unit.subtotals.sum(subtotal => subtotal.exported_votes())
+      withheld += unit.subtotals.sum(subtotal => subtotal.withheld_votes())
     }
 
     if race.contest.state_id is none { continue }
@@ -123,7 +123,7 @@ fn candidate_counts(race: ContestResult, candidate: Size) -> List<Count> {
 }
 
 // A candidate's county total, and then the exported and withheld votes, if any count has arrived.
-fn reconciled_figures(race: ContestResult, candidate: Size) -> List<Text> {
+fn reconciled_totals(race: ContestResult, candidate: Size) -> List<Text> {
   require candidate < race.contest.candidates.size
 
   // The three numbers that a reader sees add up, and the first is marked until all its counts are
@@ -138,12 +138,12 @@ fn reconciled_figures(race: ContestResult, candidate: Size) -> List<Text> {
   }
 
   received = total_text(candidate_counts(race, candidate))
-  figures = race.units.map(unit => unit.figures[candidate])
-  sent = figures.sum(figure => figure.exported_votes())
-  held = figures.sum(figure => figure.withheld_votes())
+  subtotals = race.units.map(unit => unit.subtotals[candidate])
+  sent = subtotals.sum(subtotal => subtotal.exported_votes())
+  held = subtotals.sum(subtotal => subtotal.withheld_votes())
   prove sent == exported
   prove held == tally.withheld_votes(race.units, candidate)
-  if figures.all(figure => figure is :unreported) { return [received] }
+  if subtotals.all(subtotal => subtotal is :unreported) { return [received] }
   [received, sent.with_commas(), held.with_commas()]
 }
 
@@ -152,7 +152,7 @@ fn reconciliation(results: [ContestResult]) -> Text {
   for race in results {
     for at, candidate in race.contest.candidates {
       names: List<Text> = [race.contest.name, candidate.name]
-      rows.push(names + reconciled_figures(race, at))
+      rows.push(names + reconciled_totals(race, at))
     }
   }
 

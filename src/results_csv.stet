@@ -5,7 +5,7 @@ import ./csv_input { InvalidFile, InvalidRow, cell }
 import ./figures { FigureId, Figures, parse_id }
 import ./mapping { Mapping }
 import ./remodel { ContestResult }
-import ./tally { Figure, Status, Unit, Votes }
+import ./tally { Subtotal, Status, Unit, Votes }
 import ./writer_terms { describes_unit, rows_written, state_unit_count }
 
 const columns: List<Text> = ["county", "contest", "unit", "status", "candidate", "votes"]
@@ -54,7 +54,7 @@ pub fn write(county: Mapping, results: [ContestResult]) -> Text {
             + state_id_count(race.contest.candidates[..at])
 
         candidate_id = candidate.state_id else continue
-        votes = votes_cell(unit.figures[at])
+        votes = votes_cell(unit.subtotals[at])
         row: [Text; 6] = [county.county_name, contest_id, name, status, candidate_id, votes]
         prove is_result_row(row, county, race.contest, unit, at)
         out.write_row(row)
@@ -65,10 +65,10 @@ pub fn write(county: Mapping, results: [ContestResult]) -> Text {
   out.take_text()
 }
 
-fn votes_cell(figure: Figure) -> Text {
-  claim if figure is :exported(votes) { result.to_int() == votes } else { result.is_empty() }
+fn votes_cell(subtotal: Subtotal) -> Text {
+  claim if subtotal is :exported(votes) { result.to_int() == votes } else { result.is_empty() }
 
-  match figure {
+  match subtotal {
     :exported(votes) => "{votes}"
     :withheld(_) | :unreported => ""
   }

@@ -31,20 +31,20 @@ pub fn SourceCounts.has_reported(self) -> Bool {
   @counts.all(lines => lines.all(count => count is :reported(_)))
 }
 
-// One candidate's votes in one unit.
-pub type Figure = exported(Votes) | withheld(Votes) | unreported
+// One candidate's votes in one unit. Only an exported one is a figure, which the state gets.
+pub type Subtotal = exported(Votes) | withheld(Votes) | unreported
 
-pub fn Figure.exported_votes(self) -> Votes {
+pub fn Subtotal.exported_votes(self) -> Votes {
   if self is :exported(votes) { votes } else { 0 }
 }
 
-pub fn Figure.withheld_votes(self) -> Votes {
+pub fn Subtotal.withheld_votes(self) -> Votes {
   if self is :withheld(votes) { votes } else { 0 }
 }
 
 pub data Unit {
   sources: List<SourceCounts>,
-  figures: List<Figure>,  // by candidate
+  subtotals: List<Subtotal>,  // by candidate
 }
 
 pub type Status = complete | partial | unreported
@@ -52,10 +52,10 @@ pub type Status = complete | partial | unreported
 pub fn Unit.status(self) -> Status {
   claim (result is :complete) == have_all_reported(@sources)
   claim (result is :unreported)
-    == (not have_all_reported(@sources) and @figures.all(figure => figure is :unreported))
+    == (not have_all_reported(@sources) and @subtotals.all(subtotal => subtotal is :unreported))
 
   if @sources.all(each => each.has_reported()) { return :complete }
-  if @figures.all(figure => figure is :unreported) { :unreported } else { :partial }
+  if @subtotals.all(subtotal => subtotal is :unreported) { :unreported } else { :partial }
 }
 
 // The ids of the sources that haven't fully reported.
@@ -97,8 +97,8 @@ pub spec fn keeps_the_rules(units: [Unit], sources: [SourceCounts], is_for_state
       == county_votes(sources, candidate)
   }
 
-  // Each figure comes from its own unit's sources, whole, and is exported just when it's due.
-  has_right_figures = every unit in units { is_right_unit(unit, is_for_state) }
+  // Each subtotal comes from its own unit's sources, whole, and is exported just when it's due.
+  has_right_subtotals = every unit in units { is_right_unit(unit, is_for_state) }
 
   // A unit has every source that touches it, so none is overlooked when it's called complete.
   divides_nothing = every unit in units { is_closed(unit.sources, sources) }
@@ -117,7 +117,7 @@ pub spec fn keeps_the_rules(units: [Unit], sources: [SourceCounts], is_for_state
   repeats_nothing = lists_each_source_once(units, sources) and are_apart(units)
 
   adds_up
-    and has_right_figures
+    and has_right_subtotals
     and divides_nothing
     and is_smallest
     and omits_nothing
@@ -198,19 +198,20 @@ fn tally_unit(sources: [SourceCounts], is_for_state: [Bool]) -> Unit {
   require every each in sources { has_lines_for(each, is_for_state.size) }
   claim result.sources == sources and is_right_unit(result, is_for_state)
   claim every candidate in 0..is_for_state.size {
-    figure_of(result, candidate).exported_votes() + figure_of(result, candidate).withheld_votes()
+    subtotal_of(result, candidate).exported_votes()
+        + subtotal_of(result, candidate).withheld_votes()
       == county_votes(sources, candidate)
   }
 
   is_complete = sources.all(each => each.has_reported())
-  figures = List.filled_by(is_for_state.size, candidate => {
+  subtotals = List.filled_by(is_for_state.size, candidate => {
     add_up(sources, candidate, is_exported: is_complete and is_for_state[candidate])
   })
 
-  Unit { sources, figures }
+  Unit { sources, subtotals }
 }
 
-fn add_up(sources: [SourceCounts], candidate: Size, is_exported: Bool) -> Figure {
+fn add_up(sources: [SourceCounts], candidate: Size, is_exported: Bool) -> Subtotal {
   require every each in sources { candidate < each.counts.size }
 
   votes = sources.sum(each => each.counts[candidate].sum(count => count.votes()))
@@ -229,16 +230,16 @@ pub spec fn lines_of(source: SourceCounts, candidate: Int) -> [Count] {
   source.counts.get(candidate) else []
 }
 
-spec fn figure_of(unit: Unit, candidate: Int) -> Figure {
-  unit.figures.get(candidate) else :unreported
+spec fn subtotal_of(unit: Unit, candidate: Int) -> Subtotal {
+  unit.subtotals.get(candidate) else :unreported
 }
 
 pub spec fn exported_votes(units: [Unit], candidate: Int) -> Int {
-  units.sum(unit => if figure_of(unit, candidate) is :exported(votes) { votes } else { 0 })
+  units.sum(unit => if subtotal_of(unit, candidate) is :exported(votes) { votes } else { 0 })
 }
 
 pub spec fn withheld_votes(units: [Unit], candidate: Int) -> Int {
-  units.sum(unit => if figure_of(unit, candidate) is :withheld(votes) { votes } else { 0 })
+  units.sum(unit => if subtotal_of(unit, candidate) is :withheld(votes) { votes } else { 0 })
 }
 
 spec fn votes_in(count: Count) -> Int {
@@ -257,8 +258,8 @@ pub spec fn have_all_reported(sources: [SourceCounts]) -> Bool {
   }
 }
 
-spec fn is_right_figure(
-  figure: Figure,
+spec fn is_right_subtotal(
+  subtotal: Subtotal,
   sources: [SourceCounts],
   candidate: Int,
   is_for_state: Bool,
@@ -268,7 +269,7 @@ spec fn is_right_figure(
     every count in lines_of(each, candidate) { count is :missing }
   }
 
-  match figure {
+  match subtotal {
     :exported(votes) => is_due and votes == county_votes(sources, candidate)
     :withheld(votes) =>
       not is_due and not has_no_count and votes == county_votes(sources, candidate)
@@ -277,8 +278,8 @@ spec fn is_right_figure(
 }
 
 spec fn is_right_unit(unit: Unit, is_for_state: [Bool]) -> Bool {
-  unit.figures.size == is_for_state.size and every candidate, figure in unit.figures {
-    is_right_figure(figure, unit.sources, candidate, is_for_state[candidate])
+  unit.subtotals.size == is_for_state.size and every candidate, subtotal in unit.subtotals {
+    is_right_subtotal(subtotal, unit.sources, candidate, is_for_state[candidate])
   }
 }
 

@@ -18,33 +18,33 @@ fn only_unit(sources: [SourceCounts], is_for_state: [Bool] = [true, true]) -> Un
 
 test "party lines and overlapping sources are added together" {
   unit = only_unit([reported([2, 1], [10, 1], 5), reported([0, 1], [20, 2], 0)])
-  expect unit.status() == :complete and unit.figures == [:exported(33), :exported(5)]
+  expect unit.status() == :complete and unit.subtotals == [:exported(33), :exported(5)]
   expect unit.cells().map(cell => cell.precinct) == [0, 1, 2]
 }
 
 test "a reported zero is exported, and a silent source has no figure" {
   units = tally([reported([0], [0, 0], 0), silent([1])], [true, true])
   expect units.map(unit => unit.status()) == [:complete, :unreported]
-  expect units[0].figures == [:exported(0), :exported(0)]
-  expect units[1].figures == [:unreported, :unreported]
+  expect units[0].subtotals == [:exported(0), :exported(0)]
+  expect units[1].subtotals == [:unreported, :unreported]
 }
 
 test "a silent source holds back the unit that it touches" {
   unit = only_unit([reported([0], [7, 1], 0), silent([0, 1])])
-  expect unit.status() == :partial and unit.figures == [:withheld(8), :withheld(0)]
+  expect unit.status() == :partial and unit.subtotals == [:withheld(8), :withheld(0)]
 }
 
 test "one missing party line holds back every candidate" {
   unit = only_unit([source([0], [:reported(7), :missing], :reported(3))])
-  expect unit.status() == :partial and unit.figures == [:withheld(7), :withheld(3)]
+  expect unit.status() == :partial and unit.subtotals == [:withheld(7), :withheld(3)]
 }
 
 test "provisional votes are accounted for, but don't complete a unit" {
   unit = only_unit([source([0], [:reported(7), :provisional(2)], :reported(3))])
-  expect unit.status() == :partial and unit.figures == [:withheld(9), :withheld(3)]
+  expect unit.status() == :partial and unit.subtotals == [:withheld(9), :withheld(3)]
 }
 
 test "a candidate that the state doesn't take is withheld from a complete unit" {
   unit = only_unit([reported([0], [7, 1], 3)], [true, false])
-  expect unit.status() == :complete and unit.figures == [:exported(8), :withheld(3)]
+  expect unit.status() == :complete and unit.subtotals == [:exported(8), :withheld(3)]
 }
