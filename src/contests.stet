@@ -10,11 +10,11 @@ pub data Contest {
   candidates: Candidates,
 }
 
-pub data Candidate { name: Name, state_id: Name?, lines: format.Flat<Lines> }
+pub data Candidate { name: Name, state_id: Name?, row_rule: format.Flat<RowRule> }
 
 // Which of the export's rows are a candidate's. In JSON these are the candidate's own fields. They
 // have a record to themselves because they can't be null, and a state id can.
-pub data Lines {
+pub data RowRule {
   parties: Parties?,
   prefix: Name?,  // how the names of write-ins begin
   // for a certified write-in, who has a row only where they have votes
@@ -28,20 +28,20 @@ pub type Candidates = List<Candidate> where not it.is_empty(), "can't be empty"
 pub type Parties = List<Text> where not it.is_empty(), "can't be empty"
 
 pub Contest is Json
-Lines is Json { null_is_none = false }
+RowRule is Json { null_is_none = false }
 
 // A line with no party has a blank one.
 const no_party: Parties = [""]
 
 pub fn Candidate.parties(self) -> [Text] {
-  claim if @lines.value.parties is some(listed) { result == listed } else { result is [""] }
+  claim if @row_rule.value.parties is some(listed) { result == listed } else { result is [""] }
 
-  @lines.value.parties else no_party
+  @row_rule.value.parties else no_party
 }
 
-pub fn Candidate.prefix(self) -> Str? { @lines.value.prefix }
+pub fn Candidate.prefix(self) -> Str? { @row_rule.value.prefix }
 
-pub fn Candidate.is_zero_if_missing(self) -> Bool { @lines.value.zero_if_missing }
+pub fn Candidate.is_zero_if_missing(self) -> Bool { @row_rule.value.zero_if_missing }
 
 // Refuses anything that would let two contests, candidates or lines be mistaken for each other.
 pub fn check_all(contests: [Contest]) {
@@ -79,7 +79,9 @@ pub fn Contest.find_candidate(self, name: Str) -> Size? {
 }
 
 fn check_candidates(contest: Contest) {
-  claim if succeeds { has_distinct_lines(contest) and is_wholly_mapped(contest) }
+  claim if succeeds {
+    has_distinct_candidates(contest) and is_wholly_mapped(contest)
+  }
 
   state_ids = contest.candidates.filter_map(candidate => candidate.state_id)
   if state_ids.is_empty() != (contest.state_id is none) {
@@ -117,14 +119,15 @@ pub spec fn goes_to(name: [u8], contest: Contest, candidate: Candidate) -> Bool 
   if any listed in contest.candidates { listed.name == name } {
     candidate.name == name
   } else {
-    candidate.lines.value.prefix is some(prefix) and name.starts_with(prefix)
+    candidate.row_rule.value.prefix is some(prefix) and name.starts_with(prefix)
   }
 }
 
 // Whether a title, a candidate and a party name at most one line among these contests.
 pub spec fn are_unambiguous(contests: [Contest]) -> Bool {
-  share_no_title(contests)
-    and every contest in contests { has_distinct_lines(contest) and is_wholly_mapped(contest) }
+  share_no_title(contests) and every contest in contests {
+    has_distinct_candidates(contest) and is_wholly_mapped(contest)
+  }
 }
 
 spec fn share_no_title(contests: [Contest]) -> Bool {
@@ -135,7 +138,7 @@ spec fn share_no_title(contests: [Contest]) -> Bool {
   }
 }
 
-spec fn has_distinct_lines(contest: Contest) -> Bool {
+spec fn has_distinct_candidates(contest: Contest) -> Bool {
   has_no_repeats(contest.candidates.map(candidate => candidate.name))
     and every candidate in contest.candidates { has_no_repeats(candidate.parties()) }
     and has_one_prefix_at_most(contest.candidates)

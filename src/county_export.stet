@@ -114,8 +114,9 @@ fn parse_count(votes: Str, reported: Str) -> Count {
   to_count(csv_input.parse_votes_or_blank(votes), is_reported)
 }
 
-// Where a count is in `Sheet.by_contest`.
-data Place { contest: Size, source: Size, candidate: Size, line: Size }
+// Where a count is in `Sheet.by_contest`. A candidate's first slots are their party lines, and any
+// others are their write-in rows.
+data Place { contest: Size, source: Size, candidate: Size, slot: Size }
 
 // The counts so far, and the indexes that find a row's place among them.
 type Sheet {
@@ -237,7 +238,7 @@ fn put_count(edit by_contest: List<List<SourceCounts>>, place: Place, count: Cou
   proved require count_at(by_contest, place) is some(:missing)
   claim gains_count(old by_contest, by_contest, place, count)
 
-  by_contest[place.contest][place.source].counts[place.candidate][place.line] = count
+  by_contest[place.contest][place.source].counts[place.candidate][place.slot] = count
 }
 
 // It stays a count of its own, so that neither it nor the candidate's own row can report for the
@@ -280,7 +281,7 @@ fn Sheet.locate(self, row: csv.Reader, county: Mapping) -> Place {
     message: "the mapping has no party \"{party}\" for \"{name}\" in \"{title}\"",
   }
 
-  Place { contest, source, candidate, line }
+  Place { contest, source, candidate, slot: line }
 }
 
 fn Sheet.find_source(self, group: Str, version: Str) -> Size {

@@ -53,7 +53,7 @@ fn Sheet.vouched_places(self, county: Mapping) -> Set<Place> {
               and is_vouched_for(place, @by_contest, @rows, county))
         }
 
-        place = Place { contest, source, candidate, line: 0 }
+        place = Place { contest, source, candidate, slot: 0 }
         if counted.counts[owner][0] is :reported(_) and not @filled.has(place) {
           _ = places.add(place)
         }

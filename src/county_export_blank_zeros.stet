@@ -32,8 +32,8 @@ fn blank_sources_without_votes(edit by_contest: List<List<SourceCounts>>) -> Siz
       }
 
       if with_votes.has(source.id) { continue }
-      if source.counts.any(lines => lines.has(:reported(0))) { _ = blanked.add(source.id) }
-      source.counts = source.counts.map(lines => List.filled(lines.size, Count.missing))
+      if source.counts.any(counts => counts.has(:reported(0))) { _ = blanked.add(source.id) }
+      source.counts = source.counts.map(counts => List.filled(counts.size, Count.missing))
     }
   }
 
@@ -46,7 +46,7 @@ fn sources_with_votes(by_contest: [List<SourceCounts>]) -> Set<Size> {
   var ids = Set<Size>()
   for sources in by_contest {
     for source in sources {
-      if source.counts.any(lines => lines.any(count => count.votes() > 0)) {
+      if source.counts.any(counts => counts.any(count => count.votes() > 0)) {
         _ = ids.add(source.id)
       }
     }

@@ -16,7 +16,7 @@ proof fn row_has_one_place(
     prove other.contest == place.contest
     prove other.source == place.source
     prove other.candidate == place.candidate
-    prove other.line == place.line
+    prove other.slot == place.slot
   }
 
   claim count_at(by_contest, place) is not none
@@ -155,7 +155,9 @@ proof fn votes_come_from_rows(sheet: Sheet, county: Mapping, id: Size) {
   prove every row in rows {
     every place: Place {
       if has_label(row, label_at(by_contest, county, place)) {
-        any count in lines_at(by_contest, place) { count.votes() == value_of_digits(row.votes, 10) }
+        any count in candidate_counts_at(by_contest, place) {
+          count.votes() == value_of_digits(row.votes, 10)
+        }
       }
     }
   } by {
@@ -163,10 +165,10 @@ proof fn votes_come_from_rows(sheet: Sheet, county: Mapping, id: Size) {
   }
 
   prove every contest, sources in by_contest {
-    every source, counts in sources {
-      every candidate, lines in counts.counts {
-        every line, count in lines {
-          count_at(by_contest, Place { contest, source, candidate, line }) == count
+    every source, counted in sources {
+      every candidate, counts in counted.counts {
+        every slot, count in counts {
+          count_at(by_contest, Place { contest, source, candidate, slot }) == count
         }
       }
     }
@@ -186,9 +188,9 @@ proof fn count_has_a_row(
 
   // A count with no label is a write-in's, whose row has the label of the candidate's own.
   if label_at(by_contest, county, place) is none {
-    own = Place { ..place, line: 0 }
+    own = Place { ..place, slot: 0 }
     label = label_at(by_contest, county, own) else return
-    prove ends_with_write_ins(lines_at(by_contest, own), rows, label)
+    prove ends_with_write_ins(candidate_counts_at(by_contest, own), rows, label)
   }
 }
 
@@ -203,7 +205,9 @@ proof fn row_has_a_count(
 
   require holds_just(by_contest, rows, county) and rows.has(row) and has_label(row, label)
 
-  claim any count in lines_at(by_contest, place) { count.votes() == value_of_digits(row.votes, 10) }
+  claim any count in candidate_counts_at(by_contest, place) {
+    count.votes() == value_of_digits(row.votes, 10)
+  }
 
   if is_write_in(row, label) { prove write_ins_with(rows, label).has(row) }
 }
@@ -223,7 +227,7 @@ proof fn vouched_zeros_have_rows(
   layout_is_kept(before, after, county)
   prove every place: Place {
     if label_at(before, county, place) is some(label)
-        and label.candidate.lines.value.prefix is not none
+        and label.candidate.row_rule.value.prefix is not none
         and count_at(before, place) is some(:reported(_)) {
       any row in rows { is_reported_own_row(row, label.source, label.contest) }
     }
@@ -256,7 +260,7 @@ proof fn reported_sources_show_votes(before: [List<SourceCounts>], sheet: Sheet,
         county.sources.get(source.id) is some(listed) and shows_a_vote(rows, listed)
       }
     } by {
-      first = Place { contest, source: at, candidate: 0, line: 0 }
+      first = Place { contest, source: at, candidate: 0, slot: 0 }
       prove count_at(after, first) == source.counts[0][0]
     }
   }

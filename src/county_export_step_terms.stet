@@ -42,8 +42,8 @@ spec fn indexes_sources(ids: Map<Text, Map<Text, Size>>, county: Mapping) -> Boo
 }
 
 spec fn is_blank(source: SourceCounts) -> Bool {
-  every lines in source.counts {
-    every count in lines { count is :missing }
+  every counts in source.counts {
+    every count in counts { count is :missing }
   }
 }
 
@@ -56,9 +56,9 @@ spec fn are_blank(by_contest: [List<SourceCounts>]) -> Bool {
 spec fn have_no_write_ins(by_contest: [List<SourceCounts>], county: Mapping) -> Bool {
   every contest, sources in by_contest {
     every source in sources {
-      every at, lines in source.counts {
+      every at, counts in source.counts {
         county.contests.get(contest)?.candidates.get(at) is some(candidate)
-          and lines.size == candidate.parties().size
+          and counts.size == candidate.parties().size
       }
     }
   }
@@ -68,7 +68,7 @@ spec fn have_same_shape(a: SourceCounts, b: SourceCounts) -> Bool {
   a.id == b.id
     and a.cells == b.cells
     and a.counts.size == b.counts.size
-    and every at, lines in b.counts { lines.size == a.counts[at].size }
+    and every at, counts in b.counts { counts.size == a.counts[at].size }
 }
 
 // Whether the only change is that a missing count has arrived.
@@ -79,10 +79,11 @@ spec fn gains_count(
   count: Count,
 ) -> Bool {
   keeps_layout(before, after) and gains_votes(before, after, place, count) and every other: Place {
-    earlier = lines_at(before, other)
-    lines_at(after, other).size == earlier.size and every line, now in lines_at(after, other) {
-      now == if are_together(other, place) and line == place.line { count } else { earlier[line] }
-    }
+    earlier = candidate_counts_at(before, other)
+    candidate_counts_at(after, other).size == earlier.size
+      and every slot, now in candidate_counts_at(after, other) {
+        now == if are_together(other, place) and slot == place.slot { count } else { earlier[slot] }
+      }
   }
 }
 
@@ -94,8 +95,9 @@ spec fn gains_write_in(
   count: Count,
 ) -> Bool {
   keeps_layout(before, after) and gains_votes(before, after, place, count) and every other: Place {
-    earlier = lines_at(before, other)
-    lines_at(after, other) == if are_together(other, place) { earlier + [count] } else { earlier }
+    earlier = candidate_counts_at(before, other)
+    candidate_counts_at(after, other)
+      == if are_together(other, place) { earlier + [count] } else { earlier }
   }
 }
 
@@ -134,8 +136,8 @@ spec fn keeps_votes(before: [List<SourceCounts>], after: [List<SourceCounts>]) -
 spec fn has_a_vote(by_contest: [List<SourceCounts>], id: Int) -> Bool {
   any sources in by_contest {
     any source in sources {
-      source.id == id and any lines in source.counts {
-        any count in lines { count.votes() > 0 }
+      source.id == id and any counts in source.counts {
+        any count in counts { count.votes() > 0 }
       }
     }
   }

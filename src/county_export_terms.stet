@@ -145,7 +145,7 @@ spec fn belongs_in(source: SourceCounts, county: Mapping, contest: Int) -> Bool 
   listed.contests.has(contest)
     and source.cells == listed.cells
     and source.counts.size == candidates.size
-    and every at, lines in source.counts { lines.size >= candidates[at].parties().size }
+    and every at, counts in source.counts { counts.size >= candidates[at].parties().size }
 }
 
 // What the mapping calls one party line in one source.
@@ -156,18 +156,18 @@ spec fn label_at(by_contest: [List<SourceCounts>], county: Mapping, place: Place
   source = try county.sources.get(counts.id)
   contest = try county.contests.get(place.contest)
   candidate = try contest.candidates.get(place.candidate)
-  Label { source, contest, candidate, party: try candidate.parties().get(place.line) }
+  Label { source, contest, candidate, party: try candidate.parties().get(place.slot) }
 }
 
 spec fn count_at(by_contest: [List<SourceCounts>], place: Place) -> Count? {
   source = try (try by_contest.get(place.contest)).get(place.source)
-  (try source.counts.get(place.candidate)).get(place.line)
+  (try source.counts.get(place.candidate)).get(place.slot)
 }
 
 // All the counts of the place's candidate, in its source.
-spec fn lines_at(by_contest: [List<SourceCounts>], place: Place) -> [Count] {
+spec fn candidate_counts_at(by_contest: [List<SourceCounts>], place: Place) -> [Count] {
   source = by_contest.get(place.contest)?.get(place.source) else return []
-  tally.lines_of(source, place.candidate)
+  tally.counts_of(source, place.candidate)
 }
 
 // A write-in row has the label of its candidate's own row.
@@ -185,7 +185,7 @@ spec fn holds_just(by_contest: [List<SourceCounts>], rows: [Row], county: Mappin
     and every place: Place {
       if label_at(by_contest, county, place) is some(label) {
         comes_from(count_at(by_contest, place), rows, label)
-          and ends_with_write_ins(lines_at(by_contest, place), rows, label)
+          and ends_with_write_ins(candidate_counts_at(by_contest, place), rows, label)
       }
     }
 }
@@ -200,14 +200,14 @@ spec fn holds_just_sources_with_votes(
     and repeats_no_write_in(by_contest, rows, county)
     and every place: Place {
       if label_at(by_contest, county, place) is some(label) {
-        lines = lines_at(by_contest, place)
+        counts = candidate_counts_at(by_contest, place)
         if shows_a_vote(rows, label.source) {
           comes_from(count_at(by_contest, place), rows, label)
-            and ends_with_write_ins(lines, rows, label)
+            and ends_with_write_ins(counts, rows, label)
         } else {
           rows_with(rows, label).size <= 1
-            and lines.size == label.candidate.parties().size + write_ins_with(rows, label).size
-            and every count in lines { count is :missing }
+            and counts.size == label.candidate.parties().size + write_ins_with(rows, label).size
+            and every count in counts { count is :missing }
         }
       }
     }
@@ -242,11 +242,11 @@ spec fn comes_from(count: Count?, rows: [Row], label: Label?) -> Bool {
 }
 
 // Whether the party lines are followed by one count for each write-in row, in the export's order.
-spec fn ends_with_write_ins(lines: [Count], rows: [Row], label: Label) -> Bool {
+spec fn ends_with_write_ins(counts: [Count], rows: [Row], label: Label) -> Bool {
   first = label.candidate.parties().size
   write_ins = write_ins_with(rows, label)
-  lines.size == first + write_ins.size
-    and every at, row in write_ins { is_written_as(lines[first + at], row.votes, row.reported) }
+  counts.size == first + write_ins.size
+    and every at, row in write_ins { is_written_as(counts[first + at], row.votes, row.reported) }
 }
 
 // The rows that have the candidate's own name.
@@ -302,11 +302,11 @@ spec fn is_vouched_for(
   county: Mapping,
 ) -> Bool {
   label = label_at(by_contest, county, place) else return false
-  label.candidate.lines.value.zero_if_missing
+  label.candidate.row_rule.value.zero_if_missing
     and rows_with(rows, label).is_empty()
     and any at, owner in label.contest.candidates {
-      owner.lines.value.prefix is not none
-        and count_at(by_contest, Place { ..place, candidate: at, line: 0 }) is some(:reported(_))
+      owner.row_rule.value.prefix is not none
+        and count_at(by_contest, Place { ..place, candidate: at, slot: 0 }) is some(:reported(_))
     }
 }
 
@@ -317,7 +317,7 @@ spec fn invents_no_count(by_contest: [List<SourceCounts>], rows: [Row], county: 
     if label_at(by_contest, county, place) is some(label) and rows_with(rows, label).is_empty() {
       count_at(by_contest, place) is some(:missing)
         or (count_at(by_contest, place) is some(:reported(0))
-          and label.candidate.lines.value.zero_if_missing
+          and label.candidate.row_rule.value.zero_if_missing
           and any row in rows { is_reported_own_row(row, label.source, label.contest) })
     }
   }
@@ -327,13 +327,13 @@ spec fn is_reported_own_row(row: Row, source: Source, contest: Contest) -> Bool 
   is_from(row, source)
     and has_title(contest, row.contest)
     and any owner in contest.candidates {
-      owner.lines.value.prefix is not none and owner.name == row.candidate
+      owner.row_rule.value.prefix is not none and owner.name == row.candidate
     }
     and row.reported == "yes"
     and not row.votes.is_empty()
 }
 
-// Whether every source is where it was, and has at least the lines that it had.
+// Whether every source is where it was, and has at least the counts that it had.
 spec fn keeps_layout(before: [List<SourceCounts>], after: [List<SourceCounts>]) -> Bool {
   before.size == after.size and every contest, sources in after {
     sources.size == before[contest].size and every at, source in sources {
@@ -341,7 +341,9 @@ spec fn keeps_layout(before: [List<SourceCounts>], after: [List<SourceCounts>]) 
       source.id == earlier.id
         and source.cells == earlier.cells
         and source.counts.size == earlier.counts.size
-        and every candidate, lines in source.counts { lines.size >= earlier.counts[candidate].size }
+        and every candidate, counts in source.counts {
+          counts.size >= earlier.counts[candidate].size
+        }
     }
   }
 }

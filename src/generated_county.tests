@@ -13,8 +13,8 @@ pub type Version = Int where 0 <= it <= federal
 pub data Group { precincts: [Precinct; 2], methods: [Method; 2], counts_federal: Bool }
 pub type Groups = List<Group> where it.size <= 4
 
-pub type Lines = no_party | write_ins | certified | one_party | two_parties | party_and_blank
-pub data Candidate { is_local: Bool, lines: Lines }
+pub type RowRule = no_party | write_ins | certified | one_party | two_parties | party_and_blank
+pub data Candidate { is_local: Bool, row_rule: RowRule }
 pub type Candidates = List<Candidate> where 1 <= it.size <= 3
 pub data Contest { candidates: Candidates, versions: [Version; 3] }
 pub type Contests = List<Contest> where 1 <= it.size <= 3
@@ -23,7 +23,7 @@ pub type Contests = List<Contest> where 1 <= it.size <= 3
 pub data County { uses_v1: [Bool; 2], extra_groups: Groups, contests: Contests }
 
 pub fn Candidate.parties(self) -> List<Text> {
-  match @lines {
+  match @row_rule {
     :no_party | :write_ins | :certified => [""]
     :one_party => ["D"]
     :two_parties => ["W", "D"]
@@ -35,13 +35,13 @@ pub fn Contest.is_local(self) -> Bool { @candidates.all(candidate => candidate.i
 
 // Only one of a contest's candidates can have a prefix.
 pub fn Contest.prefix_owner(self) -> Int? {
-  @candidates.find_where(candidate => candidate.lines is :write_ins)
+  @candidates.find_where(candidate => candidate.row_rule is :write_ins)
 }
 
 fn Contest.has_prefix(self, at: Int) -> Bool { @prefix_owner() == at }
 
 pub fn Contest.is_zero_if_missing(self, at: Int) -> Bool {
-  @candidates[at].lines is :certified and @prefix_owner() is not none
+  @candidates[at].row_rule is :certified and @prefix_owner() is not none
 }
 
 // The prefix is N, which every listed name begins with too. Another contest may list N1 or N2.
@@ -57,8 +57,8 @@ pub fn County.with_certified_write_ins(self, edit rng: random.Rng) -> County {
   contests = @contests.map(contest => {
     var candidates: List<Candidate> = [
       contest.candidates[0],
-      Candidate { is_local: rng.below(2) == 0, lines: :write_ins },
-      Candidate { is_local: rng.below(4) == 0, lines: :certified },
+      Candidate { is_local: rng.below(2) == 0, row_rule: :write_ins },
+      Candidate { is_local: rng.below(4) == 0, row_rule: :certified },
     ]
     rng.shuffle(edit candidates)
     Contest { ..contest, candidates }
@@ -122,15 +122,15 @@ fn Contest.json(self, id: Int) -> Text {
   for at, candidate in @candidates {
     parties = candidate.parties().map(party => "\"{party}\"").join(",")
     state_id = state_id_field(candidate.is_local, "n{at}")
-    lines = if @has_prefix(at) {
+    row_rule = if @has_prefix(at) {
       "\"prefix\": \"N\""
-    } else if candidate.lines is :certified {
+    } else if candidate.row_rule is :certified {
       "\"zero_if_missing\": {@is_zero_if_missing(at)}"
     } else {
       "\"parties\": [{parties}]"
     }
 
-    candidates.push("\{\"name\": \"N{at}\", {state_id} {lines}}")
+    candidates.push("\{\"name\": \"N{at}\", {state_id} {row_rule}}")
   }
 
   """
@@ -210,14 +210,14 @@ pub fn County.totals(self, edit rng: random.Rng) -> List<Total> {
       for contest in @contests_on(version) {
         for candidate, listed in @contests[contest].candidates {
           own_name = "N{candidate}"
-          var lines = listed.parties().map(party => (own_name, party))
+          var row_names = listed.parties().map(party => (own_name, party))
           if @contests[contest].has_prefix(candidate) {
-            for name in @contests[contest].write_in_names(edit rng) { lines.push((name, "")) }
+            for name in @contests[contest].write_in_names(edit rng) { row_names.push((name, "")) }
           }
 
-          for (name, party) in lines {
+          for (name, party) in row_names {
             votes = if is_silent or rng.below(4) < zero_quarters { 0 } else { rng.below(1000) }
-            is_omitted = listed.lines is :certified and votes == 0 and rng.below(4) != 0
+            is_omitted = listed.row_rule is :certified and votes == 0 and rng.below(4) != 0
             is_reported = not is_silent and not is_omitted and rng.below(30) != 0
             title = ["K{contest}", "Race {contest}", "Seat {contest}"][rng.below(3)]
             key = "G{at},V{version},{title},{name},{party}"

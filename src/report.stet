@@ -90,7 +90,7 @@ fn total_text(counts: [Count]) -> Text {
 
 fn line_counts(race: ContestResult, candidate: Size, line: Size) -> List<Count> {
   claim are_reported(result) == every source in race.sources {
-    tally.lines_of(source, candidate).get(line) is some(:reported(_))
+    tally.counts_of(source, candidate).get(line) is some(:reported(_))
   }
 
   race.units.flat_map(unit => unit.sources.map(source => source.counts[candidate][line]))
@@ -335,7 +335,7 @@ spec fn are_reported(counts: [Count]) -> Bool {
 }
 
 spec fn is_fully_counted(sources: [SourceCounts], candidate: Int) -> Bool {
-  every source in sources { are_reported(tally.lines_of(source, candidate)) }
+  every source in sources { are_reported(tally.counts_of(source, candidate)) }
 }
 
 spec fn marked_total(votes: Int, is_final: Bool) -> [u8] {

@@ -24,11 +24,11 @@ pub data SourceCounts {
 }
 
 pub fn SourceCounts.has_reported(self) -> Bool {
-  claim result == every lines in @counts {
-    every count in lines { count is :reported(_) }
+  claim result == every counts in @counts {
+    every count in counts { count is :reported(_) }
   }
 
-  @counts.all(lines => lines.all(count => count is :reported(_)))
+  @counts.all(counts => counts.all(count => count is :reported(_)))
 }
 
 // One candidate's votes in one unit. Only an exported one is a figure, which the state gets.
@@ -125,7 +125,7 @@ pub spec fn keeps_the_rules(units: [Unit], sources: [SourceCounts], is_for_state
 }
 
 pub fn tally(sources: [SourceCounts], is_for_state: [Bool]) -> List<Unit> {
-  require every each in sources { has_lines_for(each, is_for_state.size) }
+  require every each in sources { has_counts_for(each, is_for_state.size) }
   claim keeps_the_rules(result, sources, is_for_state)
 
   unit_of = partition.smallest_units(sources.map(each => each.cells))
@@ -195,7 +195,7 @@ fn group_by_unit(sources: [SourceCounts], unit_of: [Size]) -> List<List<SourceCo
 }
 
 fn tally_unit(sources: [SourceCounts], is_for_state: [Bool]) -> Unit {
-  require every each in sources { has_lines_for(each, is_for_state.size) }
+  require every each in sources { has_counts_for(each, is_for_state.size) }
   claim result.sources == sources and is_right_unit(result, is_for_state)
   claim every candidate in 0..is_for_state.size {
     subtotal_of(result, candidate).exported_votes()
@@ -220,13 +220,13 @@ fn add_up(sources: [SourceCounts], candidate: Size, is_exported: Bool) -> Subtot
   if is_missing { :unreported } else { :withheld(votes) }
 }
 
-fn has_lines_for(source: SourceCounts, candidate_count: Size) -> Bool {
-  source.counts.size == candidate_count and source.counts.all(lines => not lines.is_empty())
+fn has_counts_for(source: SourceCounts, candidate_count: Size) -> Bool {
+  source.counts.size == candidate_count and source.counts.all(counts => not counts.is_empty())
 }
 
 // The terms that the claims use.
 
-pub spec fn lines_of(source: SourceCounts, candidate: Int) -> [Count] {
+pub spec fn counts_of(source: SourceCounts, candidate: Int) -> [Count] {
   source.counts.get(candidate) else []
 }
 
@@ -247,13 +247,13 @@ spec fn votes_in(count: Count) -> Int {
 }
 
 pub spec fn county_votes(sources: [SourceCounts], candidate: Int) -> Int {
-  sources.sum(each => lines_of(each, candidate).sum(count => votes_in(count)))
+  sources.sum(each => counts_of(each, candidate).sum(count => votes_in(count)))
 }
 
 pub spec fn have_all_reported(sources: [SourceCounts]) -> Bool {
   every each in sources {
-    every lines in each.counts {
-      every count in lines { count is :reported(_) }
+    every counts in each.counts {
+      every count in counts { count is :reported(_) }
     }
   }
 }
@@ -266,7 +266,7 @@ spec fn is_right_subtotal(
 ) -> Bool {
   is_due = is_for_state and have_all_reported(sources)
   has_no_count = every each in sources {
-    every count in lines_of(each, candidate) { count is :missing }
+    every count in counts_of(each, candidate) { count is :missing }
   }
 
   match subtotal {
