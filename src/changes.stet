@@ -21,7 +21,7 @@ pub fn Change.kind(self) -> Kind {
 }
 
 pub fn Change.is_setback(self) -> Bool {
-  claim result == loses_ground(self)
+  claim result == shows_setback(self)
 
   @kind() is :lowered | :withdrawn
 }
@@ -59,7 +59,7 @@ pub fn between(earlier: Figures, present: Figures) -> List<Change> {
 
 // The terms that the claims use.
 
-pub spec fn loses_ground(change: Change) -> Bool {
+pub spec fn shows_setback(change: Change) -> Bool {
   change.was is some(was) and not (change.now is some(now) and now >= was)
 }
 

@@ -101,7 +101,7 @@ spec fn is_change_row(row: [Text], county_name: Str, compared: Comparison, at: I
       == (compared.given.first_where(
         correction => corrections.matches(correction.scope, change)
       )?.reason else "")
-    and reason.is_empty() != changes.loses_ground(change)
+    and reason.is_empty() != changes.shows_setback(change)
 }
 
 spec fn is_cell_of(text: [u8], figure: Votes?) -> Bool {

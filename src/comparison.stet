@@ -16,7 +16,7 @@ pub type Comparison {
   claim corrections.are_reasons_for(@reasons, @changes, @given)
 
   // No figure that the state has can shrink or vanish, unless a correction is about it.
-  claim excuses_every_loss(@given, @earlier, @present)
+  claim excuses_every_setback(@given, @earlier, @present)
 
   // Nor can it be excused by a correction that the earlier run has already used.
   claim reuses_nothing(@given, @used_before)
@@ -41,9 +41,9 @@ pub fn Comparison.new(
   // A run is stopped just when a line is reused or matches no setback, or else a setback matches no
   // line.
   spec are_lines_right =
-    reuses_nothing(given, used_before) and excuses_only_losses(given, old earlier, old present)
+    reuses_nothing(given, used_before) and excuses_only_setbacks(given, old earlier, old present)
   claim (fails Refusal.mistaken(_, _)) == not are_lines_right
-  claim succeeds == (are_lines_right and excuses_every_loss(given, old earlier, old present))
+  claim succeeds == (are_lines_right and excuses_every_setback(given, old earlier, old present))
 
   found = changes.between(earlier, present)
 
@@ -64,7 +64,7 @@ pub fn Comparison.new(
   var unexplained = List<Change>()
   for at, change in found {
     invariant unexplained.is_empty() == every done in 0..at {
-      not changes.loses_ground(found[done]) or explained.reasons[done] is not none
+      not changes.shows_setback(found[done]) or explained.reasons[done] is not none
     }
 
     if change.is_setback() and explained.reasons[at] is none { unexplained.push(change) }
@@ -87,14 +87,14 @@ spec fn is_kept(id: FigureId, was: Int, present: Figures) -> Bool {
   present.get(id) is some(now) and now >= was
 }
 
-spec fn excuses_every_loss(given: [Correction], earlier: Figures, present: Figures) -> Bool {
+spec fn excuses_every_setback(given: [Correction], earlier: Figures, present: Figures) -> Bool {
   every id, was in earlier {
     is_kept(id, was, present)
       or any correction in given { corrections.covers(correction.scope, id) }
   }
 }
 
-spec fn excuses_only_losses(given: [Correction], earlier: Figures, present: Figures) -> Bool {
+spec fn excuses_only_setbacks(given: [Correction], earlier: Figures, present: Figures) -> Bool {
   every correction in given {
     any id, was in earlier {
       not is_kept(id, was, present) and corrections.covers(correction.scope, id)

@@ -1,6 +1,6 @@
 // Reads the reasons that the county gives for its setbacks, and finds each setback's.
 import csv
-import ./changes { Change, loses_ground }
+import ./changes { Change, shows_setback }
 import ./csv_input { InvalidRow, cell }
 import ./figures { FigureId }
 
@@ -152,7 +152,7 @@ pub spec fn covers(scope: Scope, id: FigureId) -> Bool {
 spec fn allows(field: [u8], name: [u8]) -> Bool { field.is_empty() or field == name }
 
 pub spec fn matches(scope: Scope, change: Change) -> Bool {
-  loses_ground(change) and covers(scope, change.id)
+  shows_setback(change) and covers(scope, change.id)
 }
 
 pub spec fn is_used(scope: Scope, changes: [Change]) -> Bool {

@@ -137,12 +137,12 @@ fn Sections.add_candidates(edit self, county: County, totals: [Total], exported:
 fn Sections.add_unit(edit self, county: County, unit: ModelUnit) {
   wide = sources_of(unit.totals.filter(total => total.cells.size > 1))
   if unit.name.has('+') {
-    add_loss(edit @combined_cells, unit, "counted together by", wide)
+    add_lost_distinction(edit @combined_cells, unit, "counted together by", wide)
   }
 
   sources = sources_of(unit.totals)
   if sources.size > 1 {
-    add_loss(edit @combined_sources, unit, "the sum of", sources)
+    add_lost_distinction(edit @combined_sources, unit, "the sum of", sources)
   }
 
   if unit.is_complete() { return }
@@ -155,7 +155,7 @@ fn Sections.add_unit(edit self, county: County, unit: ModelUnit) {
 }
 
 // An entry has three lines. If one has the same first two, the contest is added to its third.
-fn add_loss(edit lines: List<Text>, unit: ModelUnit, label: Str, sources: [Text]) {
+fn add_lost_distinction(edit lines: List<Text>, unit: ModelUnit, label: Str, sources: [Text]) {
   cause = "  {label}: {sources.join("; ")}"
   for at in 0..lines.size by 3 {
     if lines[at] == unit.name and lines[at + 1] == cause {
@@ -180,7 +180,7 @@ fn model_still_counted(county: County, totals: [Total]) -> List<Text> {
 }
 
 // Wherever a state contest is on a precinct's ballots, each method is in a unit or is listed here.
-fn model_uncovered(county: County, totals: [Total], units: [ModelUnit]) -> List<Text> {
+fn model_cells_without_sources(county: County, totals: [Total], units: [ModelUnit]) -> List<Text> {
   var lines = List<Text>()
   for precinct in 0..precinct_count {
     for method in 0..method_count {
@@ -229,7 +229,7 @@ fn model_report(county: County, totals: [Total], units: [ModelUnit]) -> Text {
     ),
     model_section(
       "Left out: precincts and methods that no source covers",
-      model_uncovered(county, totals, units),
+      model_cells_without_sources(county, totals, units),
     ),
   ].join("")
 }

@@ -54,7 +54,7 @@ pub fn full_text(county: Mapping, results: [ContestResult], compared: Comparison
     ),
     section(
       "Left out: precincts and methods that no source covers",
-      uncovered_cells(county, results),
+      cells_without_sources(county, results),
     ),
   ]
   if compared is some(since) {
@@ -267,8 +267,9 @@ fn incomplete_unmapped_contests(county: Mapping, results: [ContestResult]) -> Te
   text
 }
 
-// A mail-only precinct has such a cell, but so does one that the mapping forgot.
-fn uncovered_cells(county: Mapping, results: [ContestResult]) -> Text {
+// Lists the uncovered cells, which the mapping names in `left_out`. It also lists each cell that
+// has a source in just some of its precinct's contests, which `left_out` can't name.
+fn cells_without_sources(county: Mapping, results: [ContestResult]) -> Text {
   var contests_without = Map<Cell, List<Text>>()
   for race in results {
     if race.contest.state_id is none { continue }
