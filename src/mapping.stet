@@ -306,6 +306,10 @@ fn check_left_out(file: MappingFile) {
   unnamed = uncovered.keys().filter(cell => not named.has(cell))
   if wrong.is_empty() and unnamed.is_empty() { return }
 
+  // Naming a mistake spares the prover a long search for one.
+  prove wrong.is_empty() or wrong.has(wrong[0])
+  prove unnamed.is_empty() or unnamed.has(unnamed[0])
+
   var mistakes = wrong.map(entry => "left_out lists \"{entry}\", which isn't an uncovered cell")
   if not unnamed.is_empty() {
     mistakes.push("left_out has to name each cell that no group covers: {unnamed.join(", ")}")
