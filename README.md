@@ -182,7 +182,7 @@ In size:
   earlier one, with 200,000 corrections, it takes up to 9 seconds and 850 MB.
 - An export of 3.5 million rows, half of them write-in rows, takes about 4 seconds and 500 MB.
 - With 60 contests, 700 vote centers that each serve 1,200 precincts take about 2 seconds and 60 MB,
-  but 1,000 that each serve 5,000 precincts by two methods take about 30 seconds.
+  but 1,000 that each serve 5,000 precincts by two methods take 30 to 40 seconds.
 
 ## What's proved, and what's only tested
 [NOTES.md](NOTES.md) numbers the rules that must always hold, and gives the finer points that this
