@@ -307,8 +307,15 @@ fn check_left_out(file: MappingFile) {
   if wrong.is_empty() and unnamed.is_empty() { return }
 
   // Naming a mistake spares the prover a long search for one.
-  prove wrong.is_empty() or wrong.has(wrong[0])
-  prove unnamed.is_empty() or unnamed.has(unnamed[0])
+  prove not names_what_it_leaves_out(file) by {
+    if not wrong.is_empty() {
+      prove file.left_out.has(wrong[0]) and not uncovered.has(wrong[0])
+      prove not is_uncovered_cell(wrong[0], file)
+    } else {
+      prove uncovered.has(unnamed[0]) and not file.left_out.has(unnamed[0])
+      prove is_uncovered_cell(unnamed[0], file)
+    }
+  }
 
   var mistakes = wrong.map(entry => "left_out lists \"{entry}\", which isn't an uncovered cell")
   if not unnamed.is_empty() {
