@@ -309,10 +309,8 @@ fn check_left_out(file: MappingFile) {
   // Naming a mistake spares the prover a long search for one.
   prove not names_what_it_leaves_out(file) by {
     if not wrong.is_empty() {
-      prove file.left_out.has(wrong[0]) and not uncovered.has(wrong[0])
       prove not is_uncovered_cell(wrong[0], file)
     } else {
-      prove uncovered.has(unnamed[0]) and not file.left_out.has(unnamed[0])
       prove is_uncovered_cell(unnamed[0], file)
     }
   }
